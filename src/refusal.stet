@@ -1,0 +1,2 @@
+// Why a player's command wasn't carried out, in words for that player.
+pub data Refusal { reason: Text }

@@ -1,0 +1,79 @@
+// The state that all connections share: the towns, and what each client has yet to be sent. A
+// change runs on a draft, so if it fails or panics, the state stays as it was.
+import shared_state { SharedState, Table, Tx, Visitor }
+import tasks
+import ./refusal { Refusal }
+import ./town { ClientId, Message, Town }
+
+const max_towns = 10_000
+const max_outbox_size = 64 << 10  // A client that falls further behind than this is disconnected.
+const output_added = tasks.Notify.new()
+
+pub shared port Shared = SharedState<State>
+
+// If `is_last` is set, the connection ends once this has been sent.
+pub data Outbox { text: Text = "", is_last: Bool = false }
+
+data Client { outbox: Outbox = Outbox {}, town: Text? = none }
+
+pub type State {
+  towns: Table<Text, Town> = Table(),
+  clients: Table<ClientId, Client> = Table(),
+  next_client: ClientId = 0,
+}
+
+fn State.visit_tables(edit self, edit visitor: Visitor) {
+  @towns.visit(edit visitor)
+  @clients.visit(edit visitor)
+}
+
+pub fn new() -> SharedState<State> { shared_state.new(State {}, State.visit_tables) }
+
+// Is woken whenever the client's outbox is added to.
+pub fn output_for(client: ClientId) -> tasks.Notify { output_added.derive(client) }
+
+pub fn State.connect(edit self) -> ClientId {
+  client = @next_client
+  @next_client += 1
+  @clients.put(client, Client {})
+  client
+}
+
+pub fn State.disconnect(edit self, edit tx: Tx, client: ClientId) {
+  if @clients.at(client).town is some(name) {
+    var mail = List<Message>()
+    @towns.at_to_edit(name).leave(edit mail, client)
+    if @towns.at(name).is_deserted() { @towns.remove(name) }
+    @deliver(edit tx, mail)
+  }
+
+  @clients.remove(client)
+}
+
+pub fn State.join(edit self, edit tx: Tx, client: ClientId, name: Str, town: Str) fails Refusal {
+  if @clients.at(client).town is not none { fail Refusal { reason: "You're already in a town." } }
+  if @towns.size() >= max_towns and not @towns.has(town) {
+    fail Refusal { reason: "There's no room for another town. Try again later." }
+  }
+
+  var mail = List<Message>()
+  @towns.get_or_insert(town, Town(town)).join(edit mail, client, name)
+  @clients.at_to_edit(client).town = town
+  @deliver(edit tx, mail)
+}
+
+pub fn State.has_output(self, client: ClientId) -> Bool { @clients.at(client).outbox.text != "" }
+
+pub fn State.take_outbox(edit self, client: ClientId) -> Outbox {
+  replace(edit @clients.at_to_edit(client).outbox, Outbox {})
+}
+
+fn State.deliver(edit self, edit tx: Tx, mail: [Message]) {
+  for message in mail {
+    edit outbox = @clients.at_to_edit(message.to).outbox
+    if outbox.is_last { continue }
+    outbox.is_last = outbox.text.size + message.text.size > max_outbox_size
+    outbox.text.add(if outbox.is_last { "You fell too far behind.\n" } else { "{message.text}\n" })
+    tx.wake_all(output_for(message.to))
+  }
+}

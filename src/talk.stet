@@ -1,0 +1,73 @@
+// Handles one connection: it reads each line, runs it, and sends what's in the client's outbox.
+import net
+import shared_state
+import tasks
+import server/listener
+import ./command
+import ./refusal { Refusal }
+import ./state { Shared }
+import ./town { ClientId }
+
+const max_line_size = 256
+const greeting = "THE WINDOW TAX\nType `join NAME`, or `join NAME TOWN` to meet your friends.\n"
+
+pub const options: listener.Options = listener.Options {
+  idle_timeout: 10m,
+  shutdown_timeout: 4s,
+  memory_per_connection: 128 << 10,
+  limits: tasks.Limits { cpu: :per_slice(10s), memory: 8 << 20 },
+}
+
+// However the connection ends, even in a panic, its Session is dropped, and that runs the cleanup.
+unique type Session { client: ClientId } cleanup disconnect(client)
+
+fn disconnect(client: ClientId) {
+  shared_state.change(Shared, (server, tx) => server.disconnect(edit tx, client))
+}
+
+pub fn handle_connection(edit connection: listener.Connection) {
+  session = Session { client: shared_state.change(Shared, (server, _) => server.connect()) }
+  connection.send(greeting)
+  loop {
+    outbox = shared_state.change(Shared, (server, _) => server.take_outbox(session.client))
+    connection.send(outbox.text)
+    if outbox.is_last { return }
+
+    connection.mark_idle()
+    line = connection.read_line_or(
+      max_line_size,
+      state.output_for(session.client),
+      () => shared_state.read(Shared, server => server.has_output(session.client)),
+    ) else continue
+
+    {
+      match (command.parse(line) else continue) {
+        :quit => return connection.send("Goodbye.\n")
+        :join(name, town) => {
+          shared_state.change(
+            Shared,
+            (server, tx) => server.join(edit tx, session.client, name, town),
+          )
+
+          // A player may only listen. Keepalive drops a dead one.
+          connection.idle_timeout = forever
+        }
+      }
+    } catch Refusal(refusal) {
+      connection.send("! {refusal.reason}\n")
+    }
+  }
+}
+
+// The listener calls this whenever a connection ends, unless handle_connection returned normally.
+pub fn send_goodbye(socket: net.Conn, reason: listener.EndReason) {
+  text = match reason {
+    :full => "The server is full. Try again later.\n"
+    :draining => "The server is shutting down.\n"
+    :idle => "You've been quiet for too long. Goodbye.\n"
+    :too_long => "That line is too long. Goodbye.\n"
+    :stopped(_) | :closed | :aborted => return
+  }
+
+  _ = Net.write(socket, text)
+}

@@ -1,0 +1,34 @@
+// Tries the built server over real sockets. Its path is in PROGRAM, and a free port is in PORT.
+import exec
+import net
+import settings
+import unix
+
+// Reads until `ending` has arrived, and returns all that was read.
+fn read_until(client: net.Conn, ending: Str) -> Text {
+  var text = ""
+  while not text.contains(ending) {
+    text.add((client.next() else panic("no `{ending}` in: {text}")).utf8_lossy())
+  }
+
+  text
+}
+
+fn main() {
+  program = Env.get("PROGRAM") else panic("PROGRAM isn't set")
+  port = settings.port("PORT") else panic("PORT isn't set")
+  command = exec.any_program(program, ["--listen", "127.0.0.1:{port}"])
+  :started(server) = exec.start(command, exec.Start { output: :pipe, error: :inherit })
+    else panic("the server didn't start")
+  if Exec.stream(server, :output)?.next() is none { panic("the server didn't start") }
+
+  client = net.connect("127.0.0.1", port)
+  client.add("join ann\n".bytes)
+  _ = read_until(client, "In town: ann.")
+
+  // On Windows, :term is a kill.
+  stopped = exec.stop(server, :term, 10s)
+  if stopped is not :exited(0) and Process.system() is not :windows {
+    panic("the server didn't stop cleanly")
+  }
+}

@@ -1,0 +1,37 @@
+// The jobs that a player has ordered this year, which nobody else sees until the year ends.
+import ./house { House, Job, price }
+import ./refusal { Refusal }
+
+pub const max_jobs = 5
+
+pub type Draft { before: House, pub readonly jobs: List<Job>, pub readonly home: House }
+  claim @jobs.size <= max_jobs
+
+pub fn Draft.new(home: House) -> Draft { Draft { before: home, jobs: [], home } }
+
+// Orders all of the jobs, or none of them.
+pub fn Draft.order(edit self, jobs: [Job]) fails Refusal {
+  claim if fails { self == old self } else { @jobs == old @jobs + jobs }
+
+  jobs_left = max_jobs - @jobs.size
+  if jobs.size > jobs_left {
+    fail Refusal {
+      reason: "The builder does {max_jobs} jobs a year, and you have {jobs_left} left.",
+    }
+  }
+
+  @home = remodeled(copy @home, jobs)
+  @jobs.extend(jobs)
+}
+
+pub fn Draft.undo(edit self) fails Refusal {
+  if @jobs.pop() is none { fail Refusal { reason: "There's nothing to undo." } }
+  @home = remodeled(@before, @jobs) catch _ { panic("these jobs were accepted before") }
+}
+
+pub fn Draft.cost(self) -> Int { @jobs.sum(job => price(job)) }
+
+fn remodeled(take home: House, jobs: [Job]) -> House fails Refusal {
+  for job in jobs { home.remodel(job) }
+  home
+}

@@ -1,0 +1,169 @@
+// The turns of a game. Each year the assessor levies a tax, and then everyone remodels.
+import random { Rng }
+import ./deal
+import ./draft { Draft }
+import ./house { House, Job }
+import ./refusal { Refusal }
+import ./tax { Card, Tax }
+import ./year_end { Account, YearEnd, settle }
+
+const first_year = 1696
+const min_years = 5
+
+// `daylight`, `spent` and `earned` are totals for the years that have ended.
+pub data Player { name: Text, home: House, daylight: Int = 0, spent: Int = 0, earned: Int = 0 }
+
+pub fn Player.score(self) -> Int { @daylight - @spent + @earned }
+
+type Phase = assessing(hand: List<Card>) | remodeling(levied: Tax, drafts: List<Draft>) | over
+
+pub data PastYear { year: Int, assessor: Int, levied: Tax, end: YearEnd }
+
+// Players are known by their seats, which are their places in `players`.
+pub type Game {
+  pub readonly players: List<Player>,
+  pub readonly years_played: Size = 0,
+  pub readonly last_year: PastYear? = none,
+  is_done: List<Bool>,  // who has finished remodeling this year
+  phase: Phase,
+  rng: Rng,
+}
+  claim @players.size > 0 and @is_done.size == @players.size
+  claim if @phase is :remodeling(_, drafts) { drafts.size == @players.size }
+
+pub fn Game.new(names: [Text], seed: u64) -> Game {
+  require not names.is_empty()
+
+  var rng = random.new(seed)
+  players = names.map(name => Player { name, home: deal.new_house(edit rng) })
+  phase = Phase.assessing(deal.hand(edit rng))
+  Game { players, is_done: List.filled(names.size, false), phase, rng }
+}
+
+pub fn Game.year(self) -> Int { first_year + @years_played }
+
+// Everyone is the assessor equally often.
+pub fn Game.length(self) -> Int { min_years.round_up(@players.size) }
+
+pub fn Game.assessor(self) -> Int { @years_played % @players.size }
+
+pub fn Game.is_over(self) -> Bool { @phase is :over }
+
+pub fn Game.is_waiting_for(self, seat: Int) -> Bool {
+  match @phase {
+    :assessing(_) => seat == @assessor()
+    :remodeling(_, _) => not @is_done[seat]
+    :over => false
+  }
+}
+
+// Returns the tax that these cards would make. They're numbered from 1, as the assessor sees them.
+pub fn Game.proposed_tax(self, seat: Int, numbers: [Int]) -> Tax fails Refusal {
+  :assessing(hand) = @phase else fail Refusal { reason: "The tax has already been levied." }
+  if seat != @assessor() { fail Refusal { reason: "You aren't this year's assessor." } }
+  if numbers.any(number => number < 1 or number > hand.size) {
+    fail Refusal { reason: "Your cards are numbered 1 to {hand.size}." }
+  }
+
+  var cards = List<Card>()
+  for index, card in hand {
+    if numbers.has(index + 1) { cards.push(card) }
+  }
+
+  Tax.of(cards)
+}
+
+pub fn Game.levy(edit self, seat: Int, numbers: [Int]) fails Refusal {
+  @phase = :remodeling(@proposed_tax(seat, numbers), @players.map(player => Draft(player.home)))
+  @is_done = List.filled(@players.size, false)
+}
+
+fn Game.check_can_remodel(self, seat: Int) fails Refusal {
+  if @phase is not :remodeling(_, _) { fail Refusal { reason: "Wait until the tax is levied." } }
+  if @is_done[seat] { fail Refusal { reason: "You've finished for this year." } }
+}
+
+pub fn Game.order(edit self, seat: Int, jobs: [Job]) fails Refusal {
+  claim is_private_to(seat, old self, self)
+
+  @check_can_remodel(seat)
+  if edit @phase is :remodeling(_, drafts) { drafts[seat].order(jobs) }
+}
+
+pub fn Game.undo(edit self, seat: Int) fails Refusal {
+  claim is_private_to(seat, old self, self)
+
+  @check_can_remodel(seat)
+  if edit @phase is :remodeling(_, drafts) { drafts[seat].undo() }
+}
+
+// The year ends when the last player finishes.
+pub fn Game.finish(edit self, seat: Int) fails Refusal {
+  @check_can_remodel(seat)
+  @is_done[seat] = true
+  if @is_done.all(is_done => is_done) { @end_year() }
+}
+
+fn Game.end_year(edit self) {
+  claim @players.size == old @players.size
+  claim if old @phase is :remodeling(levied, drafts) {
+    end = settle(levied, drafts)
+    @last_year is some(past)
+      and past.levied == levied
+      and past.end == end
+      and every seat, before in old @players {
+        // One tax for every house. Being the assessor changes nothing but the pay.
+        after = @players[seat]
+        after.home == drafts[seat].home
+          and after.spent == before.spent + drafts[seat].cost() + levied.bill(after.home).total
+          and after.daylight == before.daylight + end.accounts[seat].daylight
+          and after.earned
+            == before.earned + if seat == (old self).assessor() { end.pay } else { 0 }
+      }
+  }
+
+  :remodeling(levied, drafts) = @phase else panic("a year ends only after remodeling")
+  end = settle(levied, drafts)
+  assessor = @assessor()
+  @players = List.filled_by(@players.size, seat => {
+    @players[seat].after_year(end.accounts[seat], if seat == assessor { end.pay } else { 0 })
+  })
+
+  @last_year = PastYear { year: @year(), assessor, levied, end }
+  @years_played += 1
+  @phase = if @years_played == @length() { :over } else { :assessing(deal.hand(edit @rng)) }
+}
+
+fn Player.after_year(self, account: Account, pay: Int) -> Player {
+  Player {
+    name: @name,
+    home: account.home,
+    daylight: @daylight + account.daylight,
+    spent: @spent + account.builder + account.bill.total,
+    earned: @earned + pay,
+  }
+}
+
+// The only way for other modules to see a hand or a draft.
+pub type View =
+  | assessing(hand: List<Card>)
+  | awaiting_tax
+  | remodeling(levied: Tax, draft: Draft)
+  | over
+
+pub fn Game.view(self, seat: Int) -> View {
+  match @phase {
+    :assessing(hand) => if seat == @assessor() { :assessing(hand) } else { :awaiting_tax }
+    :remodeling(levied, drafts) => :remodeling(levied, drafts[seat])
+    :over => :over
+  }
+}
+
+// Whether a change is invisible to everyone but the player in this seat.
+spec fn is_private_to(seat: Int, before: Game, after: Game) -> Bool {
+  identical(after, Game { ..before, phase: after.phase })
+    and every other in 0..before.players.size {
+      after.is_waiting_for(other) == before.is_waiting_for(other)
+        and (other == seat or after.view(other) == before.view(other))
+    }
+}

@@ -1,0 +1,43 @@
+import ./house { bay_count }
+
+fn game_of(count: Int) -> Game { Game(List.filled_by(count, seat => "player{seat}"), 1696) }
+
+fn first_opening(home: House) -> Job { :brick(home.is_open.find(true) else panic("no openings")) }
+
+test "everyone is the assessor equally often" {
+  (count, years) = each((2, 6), (3, 6), (4, 8), (5, 5), (6, 6))
+  var game = game_of(count), terms = List.filled(count, 0)
+  while not game.is_over() {
+    terms[game.assessor()] += 1
+    game.levy(game.assessor(), [1, 3, 7])
+    for seat in 0..count { game.finish(seat) }
+  }
+
+  expect terms == List.filled(count, years / count)
+  expect game.players.all(player => player.daylight == 60 * years)
+  expect game.levy(0, [1, 3, 7]) fails Refusal { .. }
+}
+
+test "only the assessor levies, only once, and only from the hand" {
+  var game = game_of(2)
+  expect game.view(1) == :awaiting_tax
+  expect game.levy(1, [1, 3, 7]) fails Refusal { reason: "You aren't this year's assessor." }
+  expect game.levy(0, [1, 3, 7, each(0, 10)]) fails Refusal { .. }
+  expect game.finish(0) fails Refusal { reason: "Wait until the tax is levied." }
+  game.levy(0, [7, 3, 3, 1])
+  expect game.view(1) is :remodeling(levied, _) and levied.brackets.size == 1
+  expect game.levy(0, [2, 4, 8]) fails Refusal { reason: "The tax has already been levied." }
+}
+
+test "remodeling shows only when the last player is done, and can't change after `done`" {
+  var game = game_of(2)
+  before = game.players[0].home
+  game.levy(0, [1, 3, 7])
+  game.order(0, [first_opening(before)])
+  game.finish(0)
+  expect game.undo(0) fails Refusal { reason: "You've finished for this year." }
+  expect game.players[0].home == before
+  game.finish(1)
+  expect game.players[0].home.is_open.count(is_open => is_open) == 11
+  expect game.year() == 1697 and game.assessor() == 1
+}

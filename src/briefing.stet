@@ -1,0 +1,110 @@
+// What one player is shown of a game.
+import ./daylight
+import ./draft { max_jobs }
+import ./drawing
+import ./game { Game, PastYear }
+import ./house { House }
+import ./refusal { Refusal }
+import ./report
+import ./year_end { account }
+
+// A question changes nothing. Without a name, it's about the player who asks.
+pub type Question = look | house(name: Text?) | bill(name: Text?) | scores | forecast(List<Int>)
+
+pub fn answer(game: Game, seat: Int, question: Question) -> Text fails Refusal {
+  match question {
+    :look => situation(game, seat)
+    :house(name) => house_of(game, seat, owner_called(game, seat, name))
+    :bill(name) => bill_of(game, seat, owner_called(game, seat, name))
+    :scores => report.scores(game.players)
+    :forecast(numbers) => {
+      proposed = game.proposed_tax(seat, numbers)
+      "{report.cards_of(proposed)}\nIf nobody remodeled, that would raise:\n"
+        + report.forecast(game.players, proposed)
+    }
+  }
+}
+
+fn owner_called(game: Game, seat: Int, name: Text?) -> Int fails Refusal {
+  wanted = name else return seat
+  game.players.find_where(player => player.name == wanted)
+    else fail Refusal { reason: "Nobody here is called {wanted}." }
+}
+
+fn picture(title: Str, home: House) -> Text {
+  "{title}, with {daylight.in_house(home)} daylight:\n{drawing.plan_of(home)}\n{drawing.legend}"
+}
+
+fn house_of(game: Game, seat: Int, owner: Int) -> Text {
+  player = game.players[owner]
+  if owner != seat { return picture("{player.name}'s house", player.home) }
+  picture(
+    "Your house",
+    if game.view(seat) is :remodeling(_, draft) { draft.home } else { player.home },
+  )
+}
+
+fn bill_of(game: Game, seat: Int, owner: Int) -> Text fails Refusal {
+  if owner == seat and game.view(seat) is :remodeling(levied, draft) {
+    return "Your bill for {game.year()}, as things stand:\n{report.itemized(account(levied, draft))}"
+  }
+
+  past = game.last_year else fail Refusal { reason: "No bills have been sent yet." }
+  whose = if owner == seat { "Your" } else { "{game.players[owner].name}'s" }
+  "{whose} bill for {past.year}:\n{report.itemized(past.end.accounts[owner])}"
+}
+
+// Says where the game stands, and what this player can do about it.
+pub fn situation(game: Game, seat: Int) -> Text {
+  assessor = game.players[game.assessor()].name
+  year = "\n== {game.year()}, year {game.years_played + 1} of {game.length()}"
+  match game.view(seat) {
+    :awaiting_tax =>
+      "{year}: {assessor} is writing the tax ==\nMeanwhile, `house NAME` shows anyone's house."
+    :assessing(hand) => """
+      {year}: you are the assessor ==
+      {report.hand(hand)}
+      Play one counting card, one or more brackets and one or more exemptions.
+      `try 1 3 7` shows what those cards would raise, and `levy 1 3 7` makes them law.
+      """
+    :remodeling(levied, _) => """
+      {year}: {assessor}'s tax ==
+      {report.cards_of(levied)}
+      {house_of(game, seat, seat)}
+      {progress(game, seat)}
+      {if game.is_waiting_for(seat) { how_to_remodel } else { waiting_for(game) }}
+      """
+    :over => "\n{report.verdict(game.players)}"
+  }
+}
+
+const how_to_remodel =
+  "Remodel with `brick n1`, `open n1`, `merge n1 n2` and `undo`. Then say `done`."
+
+// Sums up a player's remodeling so far.
+pub fn progress(game: Game, seat: Int) -> Text {
+  :remodeling(levied, draft) = game.view(seat) else panic("nobody is remodeling")
+  "Ordered: {report.job_list(draft.jobs)} ({draft.jobs.size} of {max_jobs} jobs).\n"
+    + report.outlook(account(levied, draft))
+}
+
+pub fn waiting_for(game: Game) -> Text {
+  var names = List<Text>()
+  for seat, player in game.players {
+    if game.is_waiting_for(seat) { names.push(player.name) }
+  }
+
+  "Waiting for {names.join(", ")}."
+}
+
+pub fn year_in_review(game: Game, seat: Int, past: PastYear) -> Text {
+  """
+
+    == The bills for {past.year} ==
+    {report.itemized(past.end.accounts[seat])}
+
+    {report.town_accounts(game.players, past)}
+
+    {report.scores(game.players)}
+    """
+}

@@ -16,12 +16,14 @@ fn receive(connection: Str) -> Text { write_bytes(connection, "", 200ms).bytes()
 test "players in a town see each other come and go, and other towns don't" with scenarios {
   with_server(() => {
     expect receive("ann").starts_with("THE WINDOW TAX\n")
-    expect send("ann", "join Ann\r").contains("ann moves to london. In town: ann.\n")
-    expect send("cat", "join cat bath").contains("cat moves to bath. In town: cat.\n")
+    expect send("ann", "join Ann\r")
+      .contains("ann moves to london. In town: ann. Waiting for company.\n")
+    expect send("cat", "join cat bath")
+      .contains("cat moves to bath. In town: cat. Waiting for company.\n")
     _ = send("bob", "join bob")
-    expect receive("ann") == "bob moves to london. In town: ann, bob.\n"
+    expect receive("ann") == "bob moves to london. In town: ann, bob. Say `start` to play.\n"
     close("bob")
-    expect receive("ann") == "bob leaves. In town: ann.\n"
+    expect receive("ann") == "bob leaves. In town: ann. Waiting for company.\n"
     expect receive("cat") == ""
   })
 }
@@ -74,5 +76,62 @@ test "a shutdown doesn't wait for an idle player" with scenarios {
     expect since.exit_codes() == [0]
     expect checkpoint().at - since.at < 1000
     expect receive("ann") == "The server is shutting down.\n"
+  })
+}
+
+// Seats the players in this order, starts a game, and reads all that they've been sent.
+fn start_game(names: [Str]) {
+  for name in names { _ = send(name, "join {name}") }
+  _ = send(names[0], "start")
+  for name in names { _ = receive(name) }
+}
+
+test "two players play six years, and then can play again" with scenarios {
+  with_server(() => {
+    start_game(["ann", "bob"])
+    expect send("cat", "join cat").contains("! That town is in a game.")
+    expect send("bob", "start") == "! The game has already started.\n"
+    for year in 1696..=1701 {
+      (assessor, other) = if year % 2 == 0 { ("ann", "bob") } else { ("bob", "ann") }
+      expect send(other, "levy 1 3 7").ends_with("! You aren't this year's assessor.\n")
+      expect send(assessor, "levy 1 3 7").contains("of 6: {assessor}'s tax ==")
+      expect send(other, "done").ends_with("{other} is done. Waiting for {assessor}.\n")
+      expect send(assessor, "done").contains("== The bills for {year} ==")
+    }
+
+    expect receive("ann").contains("The tax is repealed")
+    expect send("ann", "start").contains("== 1696, year 1 of 6")
+  })
+}
+
+test "a game needs a town, company and a start" with scenarios {
+  with_server(() => {
+    expect send("ann", "start").ends_with("! First say `join NAME`.\n")
+    _ = send("ann", "join ann")
+    expect send("ann", "start") == "! A game needs at least two players.\n"
+    expect send("ann", each("done", "house")).starts_with("! The game hasn't started.")
+  })
+}
+
+test "nobody hears of another player's remodeling, however they ask" with scenarios {
+  with_server(() => {
+    start_game(["ann", "bob"])
+    _ = send("ann", "levy 1 3 7")
+    _ = receive("bob")
+    questions = "look\nhouse ann\nbill ann\nbill\nscores"
+    before = send("bob", questions)
+    expect send("ann", "brick n1\nopen n1").contains("Ordered: ")
+    expect send("bob", questions) == before
+  })
+}
+
+test "when all are done at once, the year ends once" with scenarios {
+  with_server(() => {
+    names = ["ann", "bob", "cat"]
+    start_game(names)
+    _ = send("ann", "levy 1 3 7")
+    heard =
+      simulate(only: [], () => tasks.map(names, name => send(name, "done\ndone") + receive(name)))
+    expect heard.all(text => text.count("== The bills") == 1 and text.contains("year 2 of 6"))
   })
 }

@@ -3,7 +3,7 @@
 import shared_state { SharedState, Table, Tx, Visitor }
 import tasks
 import ./refusal { Refusal }
-import ./town { ClientId, Message, Town }
+import ./town { Action, ClientId, Town }
 
 const max_towns = 10_000
 const max_outbox_size = 64 << 10  // A client that falls further behind than this is disconnected.
@@ -40,11 +40,11 @@ pub fn State.connect(edit self) -> ClientId {
 }
 
 pub fn State.disconnect(edit self, edit tx: Tx, client: ClientId) {
-  if @clients.at(client).town is some(name) {
-    var mail = List<Message>()
-    @towns.at_to_edit(name).leave(edit mail, client)
+  town = copy @clients.at(client).town
+  if town is some(name) {
+    @towns.at_to_edit(name).leave(client)
+    @deliver_mail(edit tx, name)
     if @towns.at(name).is_deserted() { @towns.remove(name) }
-    @deliver(edit tx, mail)
   }
 
   @clients.remove(client)
@@ -56,10 +56,15 @@ pub fn State.join(edit self, edit tx: Tx, client: ClientId, name: Str, town: Str
     fail Refusal { reason: "There's no room for another town. Try again later." }
   }
 
-  var mail = List<Message>()
-  @towns.get_or_insert(town, Town(town)).join(edit mail, client, name)
+  @towns.get_or_insert(town, Town(town)).join(client, name)
   @clients.at_to_edit(client).town = town
-  @deliver(edit tx, mail)
+  @deliver_mail(edit tx, town)
+}
+
+pub fn State.act(edit self, edit tx: Tx, client: ClientId, action: Action) fails Refusal {
+  town = @clients.at(client).town else fail Refusal { reason: "First say `join NAME`." }
+  @towns.at_to_edit(town).act(client, action)
+  @deliver_mail(edit tx, town)
 }
 
 pub fn State.has_output(self, client: ClientId) -> Bool { @clients.at(client).outbox.text != "" }
@@ -68,8 +73,8 @@ pub fn State.take_outbox(edit self, client: ClientId) -> Outbox {
   replace(edit @clients.at_to_edit(client).outbox, Outbox {})
 }
 
-fn State.deliver(edit self, edit tx: Tx, mail: [Message]) {
-  for message in mail {
+fn State.deliver_mail(edit self, edit tx: Tx, town: Str) {
+  for message in @towns.at_to_edit(town).take_mail() {
     edit outbox = @clients.at_to_edit(message.to).outbox
     if outbox.is_last { continue }
     outbox.is_last = outbox.text.size + message.text.size > max_outbox_size

@@ -43,6 +43,9 @@ pub fn handle_connection(edit connection: listener.Connection) {
     {
       match (command.parse(line) else continue) {
         :quit => return connection.send("Goodbye.\n")
+        :in_town(action) => {
+          shared_state.change(Shared, (server, tx) => server.act(edit tx, session.client, action))
+        }
         :join(name, town) => {
           shared_state.change(
             Shared,

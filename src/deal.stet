@@ -37,6 +37,9 @@ const exemptions: List<Exemption> = [
   :grand,
 ]
 
+// The first card of each kind in a hand, by number.
+pub const default_cards: List<Int> = [1, 3, 7]
+
 // Returns two counting cards, four brackets and three exemptions, in that order.
 pub fn hand(edit rng: Rng) -> List<Card> {
   var cards = List<Card>()

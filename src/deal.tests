@@ -28,6 +28,7 @@ test "a hand has nine different cards, and can always make a tax" {
   var rng = random.new(each(0..50))
   cards = hand(edit rng)
   expect cards.size == 9 and cards.all(card => cards.count(other => other == card) == 1)
+  expect Tax.of(default_cards.map(number => cards[number - 1])).brackets.size == 1
   levied = Tax.of(cards[1..])
   expect levied.brackets.size == 4 and levied.exemptions.size == 3
 }

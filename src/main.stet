@@ -6,14 +6,17 @@ import server/listener
 import ./state { Shared }
 import ./talk
 
+type TurnSeconds = Int where 1 <= it <= 86_400
+
 data Options is cli.Cli {
-  listen: net.Address,  // where players connect
+  listen: net.Address,              // where players connect
+  turn_seconds: TurnSeconds = 300,  // how long players have to levy a tax, or to remodel
 }
 
 // The exit code is 2 for a bad option, and 1 for any other failure.
 fn main() {
-  Options { listen: address } = cli.read<Options>("window-tax")
-  with Shared = state.new() {
+  Options { listen: address, turn_seconds } = cli.read<Options>("window-tax")
+  with Shared = state.new(Duration.from_seconds(turn_seconds)) {
     has_listened = listener.serve(
       address.host,
       address.port,
@@ -21,6 +24,7 @@ fn main() {
       port => Console.line("listening on {address.line_with_port(port)}"),
       connection => talk.handle_connection(edit connection),
       talk.send_goodbye,
+      background: state.keep_time,
     )
     if not has_listened { tasks.quit(1) }
   }

@@ -135,3 +135,59 @@ test "when all are done at once, the year ends once" with scenarios {
     expect heard.all(text => text.count("== The bills") == 1 and text.contains("year 2 of 6"))
   })
 }
+
+test "a silent assessor levies the first cards, and unfinished remodeling is built" with scenarios {
+  with_server(() => {
+    start_game(["ann", "bob"])
+    wait(4m)
+    expect receive("bob") == ""
+    wait(35s)
+    expect receive("bob") == "30 seconds left. Waiting for ann.\n"
+    wait(30s)
+    heard = receive("bob")
+    expect heard.starts_with("The town can't wait any longer for ann.\n")
+    expect heard.contains("ann's tax ==") and heard.ends_with("This turn ends in 5:00.\n")
+
+    _ = send("bob", "brick n1\nopen n1")
+    wait(5m)
+    review = receive("ann")
+    expect review.contains("open n1.\n") and review.contains("bob is writing the tax")
+  })
+}
+
+test "a game ends even if nobody plays" with scenarios {
+  with_server(() => {
+    start_game(["ann", "bob"])
+    for _ in 0..61 { wait(1m) }  // In one long wait, the clock would jump past the deadlines.
+    expect receive("ann").ends_with("In town: ann, bob. Say `start` to play.\n")
+  })
+}
+
+test "the game waits two minutes for a player who has left, and then not at all" with scenarios {
+  with_server(() => {
+    start_game(["ann", "bob"])
+    close("ann")
+    wait(115s)
+    expect receive("bob") == "ann has gone away.\n"
+    wait(10s)
+    expect receive("bob").contains("ann's tax ==")
+    for year in 1696..=1701 {
+      if year % 2 == 1 { _ = send("bob", "levy 1 3 7") }
+      wait(1s)
+      expect send("bob", "done").contains("== The bills for {year} ==")
+    }
+
+    expect send("bob", "look") == "In town: bob. Waiting for company.\n"
+  })
+}
+
+test "a town that everyone has left is closed" with scenarios {
+  with_server(() => {
+    start_game(["ann", "bob"])
+    close("ann")
+    close("bob")
+    expect send("cat", "join cat").contains("! That town is in a game.")
+    wait(125s)
+    expect send("cat", "join cat").contains("In town: cat.")
+  })
+}

@@ -17,6 +17,7 @@ pub data Outbox { text: Text = "", is_last: Bool = false }
 data Client { outbox: Outbox = Outbox {}, town: Text? = none }
 
 pub type State {
+  turn_time: Duration,
   towns: Table<Text, Town> = Table(),
   clients: Table<ClientId, Client> = Table(),
   next_client: ClientId = 0,
@@ -27,7 +28,9 @@ fn State.visit_tables(edit self, edit visitor: Visitor) {
   @clients.visit(edit visitor)
 }
 
-pub fn new() -> SharedState<State> { shared_state.new(State {}, State.visit_tables) }
+pub fn new(turn_time: Duration) -> SharedState<State> {
+  shared_state.new(State { turn_time }, State.visit_tables)
+}
 
 // Is woken whenever the client's outbox is added to.
 pub fn output_for(client: ClientId) -> tasks.Notify { output_added.derive(client) }
@@ -44,7 +47,7 @@ pub fn State.disconnect(edit self, edit tx: Tx, client: ClientId) {
   if town is some(name) {
     @towns.at_to_edit(name).leave(client)
     @deliver_mail(edit tx, name)
-    if @towns.at(name).is_deserted() { @towns.remove(name) }
+    if @towns.at(name).is_deserted(Clock.monotonic()) { @towns.remove(name) }
   }
 
   @clients.remove(client)
@@ -56,7 +59,7 @@ pub fn State.join(edit self, edit tx: Tx, client: ClientId, name: Str, town: Str
     fail Refusal { reason: "There's no room for another town. Try again later." }
   }
 
-  @towns.get_or_insert(town, Town(town)).join(client, name)
+  @towns.get_or_insert(town, Town(town, @turn_time)).join(client, name)
   @clients.at_to_edit(client).town = town
   @deliver_mail(edit tx, town)
 }
@@ -65,6 +68,32 @@ pub fn State.act(edit self, edit tx: Tx, client: ClientId, action: Action) fails
   town = @clients.at(client).town else fail Refusal { reason: "First say `join NAME`." }
   @towns.at_to_edit(town).act(client, action)
   @deliver_mail(edit tx, town)
+}
+
+fn State.tick(edit self, edit tx: Tx, town: Str) {
+  now = Clock.monotonic()
+  edit ticking = @towns.get_to_edit(town) else return  // Its last player may have just left.
+  if ticking.is_deserted(now) { return @towns.remove(town) }
+  ticking.tick(now)
+  @deliver_mail(edit tx, town)
+}
+
+// Ends overdue turns and closes deserted towns, until the server stops.
+pub fn keep_time() {
+  while tasks.sleep(1s) is :woke {
+    now = Clock.monotonic()
+    due = shared_state.read(
+      Shared,
+      state => state.towns.keys_where((_, town) => town.needs_tick(now)),
+    )
+    for town in due {
+      tasks.isolated(
+        () => shared_state.change(Shared, (state, tx) => state.tick(edit tx, town))
+      ) catch why {
+        Log.line("a town's turn couldn't be ended: {why}")
+      }
+    }
+  }
 }
 
 pub fn State.has_output(self, client: ClientId) -> Bool { @clients.at(client).outbox.text != "" }

@@ -1,12 +1,15 @@
 // A town is one group of players. It decides who is told what, and leaves the sending to its
 // caller.
 import ./briefing { Question }
+import ./deal
 import ./game { Game }
 import ./house { Job }
 import ./refusal { Refusal }
 
 const min_players = 2
 const max_players = 6
+const absence_limit = 2m  // After this, the game stops waiting for a player who has gone away.
+const reminder_time = 30s
 
 // Identifies a connection, and is never reused.
 pub type ClientId = Int
@@ -17,15 +20,31 @@ pub type Move = levy(cards: List<Int>) | order(List<Job>) | undo | done
 pub type Action = start | ask(Question) | play(Move)
 
 // A player who leaves during a game keeps their seat until it ends.
-type Presence = here(ClientId) | away
+type Presence = here(ClientId) | away(since: MonotonicTime)
 data Seat { name: Text, presence: Presence }
 
 // During a game, the seats are in the order of its players.
-pub type Town { name: Text, seats: List<Seat> = [], game: Game? = none, mail: List<Message> = [] }
+pub type Town {
+  name: Text,
+  turn_time: Duration,
+  deadline: MonotonicTime,  // when the turn ends, if there's a game
+  has_reminded: Bool = false,
+  seats: List<Seat> = [],
+  game: Game? = none,
+  mail: List<Message> = [],
+}
 
-pub fn Town.new(name: Str) -> Town { Town { name } }
+pub fn Town.new(name: Str, turn_time: Duration) -> Town {
+  Town { name, turn_time, deadline: Clock.monotonic() }
+}
 
-pub fn Town.is_deserted(self) -> Bool { @seats.all(seat => seat.presence is :away) }
+fn Seat.is_abandoned(self, now: MonotonicTime) -> Bool {
+  @presence is :away(since) and now - since >= absence_limit
+}
+
+pub fn Town.is_deserted(self, now: MonotonicTime) -> Bool {
+  @seats.all(seat => seat.is_abandoned(now))
+}
 
 // Returns what players have been told since the last call.
 pub fn Town.take_mail(edit self) -> List<Message> { replace(edit @mail, []) }
@@ -47,7 +66,7 @@ pub fn Town.leave(edit self, client: ClientId) {
     left = @seats.remove(seat)
     @tell_all("{left.name} leaves. {@roll_call()}")
   } else {
-    @seats[seat].presence = :away
+    @seats[seat].presence = :away(Clock.monotonic())
     @tell_all("{@seats[seat].name} has gone away.")
   }
 }
@@ -56,7 +75,7 @@ pub fn Town.act(edit self, client: ClientId, action: Action) fails Refusal {
   seat = @seat_of(client)
   match action {
     :start => @start()
-    :ask(:look) if @game is none => @tell(seat, @roll_call())
+    :ask(:look) => @tell(seat, @situation(seat))
     :ask(question) => @tell(seat, briefing.answer(@game else fail not_started(), seat, question))
     :play(move) => @play(seat, move)
   }
@@ -115,11 +134,54 @@ fn Town.send_bills(edit self) {
 // Tells everyone what happens next. After the last year, the town is ready for another game.
 fn Town.begin_turn(edit self) {
   game = @game else panic("there's no game")
-  for seat in 0..@seats.size { @tell(seat, briefing.situation(game, seat)) }
   if game.is_over() {
+    @tell_all(briefing.situation(game, 0))
     @game = none
     @seats.retain(seat => seat.presence is :here(_))
-    @tell_all(@roll_call())
+  }
+
+  @deadline = Clock.monotonic() + @turn_time
+  @has_reminded = @turn_time <= reminder_time
+  for seat in 0..@seats.size { @tell(seat, @situation(seat)) }
+}
+
+fn Town.situation(self, seat: Int) -> Text {
+  game = @game else return @roll_call()
+  seconds = max((@deadline - Clock.monotonic()).ms(), 0).ceil_div(1000)
+  "{briefing.situation(game, seat)}\nThis turn ends in {seconds / 60}:{(seconds % 60).zero_pad(2)}."
+}
+
+// Returns a player whom the game has waited for long enough.
+fn Town.overdue_seat(self, now: MonotonicTime) -> Int? {
+  game = try @game
+  for index, seat in @seats {
+    if game.is_waiting_for(index) and (now >= @deadline or seat.is_abandoned(now)) { return index }
+  }
+
+  none
+}
+
+fn Town.needs_reminder(self, now: MonotonicTime) -> Bool {
+  @game is not none and not @has_reminded and @deadline - now <= reminder_time
+}
+
+pub fn Town.needs_tick(self, now: MonotonicTime) -> Bool {
+  @is_deserted(now) or @needs_reminder(now) or @overdue_seat(now) is not none
+}
+
+// Does whatever has fallen due. An overdue player's jobs so far are built.
+pub fn Town.tick(edit self, now: MonotonicTime) {
+  while @overdue_seat(now) is some(seat) {
+    is_assessing = @game?.view(seat) is some(:assessing(_))
+    @tell_all("The town can't wait any longer for {@seats[seat].name}.")
+    @play(seat, if is_assessing { :levy(copy deal.default_cards) } else { :done }) catch _ {
+      panic("the game refused the move that it was waiting for")
+    }
+  }
+
+  if @needs_reminder(now) and @game is some(game) {
+    @tell_all("{reminder_time.seconds()} seconds left. {briefing.waiting_for(game)}")
+    @has_reminded = true
   }
 }
 

@@ -6,7 +6,11 @@ import ./town { Action }
 const max_name_size = 12
 const default_town = "london"
 
-pub type Command = join(name: Text, town: Text) | in_town(Action) | quit
+pub type Command =
+  | join(name: Text, town: Text)
+  | rejoin(town: Text, key: Text)
+  | in_town(Action)
+  | quit
 
 // Returns none for a blank line.
 pub fn parse(line: [u8]) -> Command? fails Refusal {
@@ -16,6 +20,7 @@ pub fn parse(line: [u8]) -> Command? fails Refusal {
     [] => none
     ["join", name] => :join(parse_name(name), default_town)
     ["join", name, town] => :join(parse_name(name), parse_name(town))
+    ["rejoin", town, key] => :rejoin(parse_name(town), key)
     ["quit"] => :quit
     else => :in_town(parse_action(words))
   }

@@ -191,3 +191,49 @@ test "a town that everyone has left is closed" with scenarios {
     expect send("cat", "join cat").contains("In town: cat.")
   })
 }
+
+// Starts a game between ann and bob, and returns the line that takes ann's seat back.
+fn start_game_with_key() -> Text {
+  welcome = send("ann", "join ann")
+  _ = send("bob", "join bob")
+  _ = send("bob", "start")
+  _ = receive("ann")
+  (welcome.cut_text("come back with: ").1 else panic("no key")).cut('\n').0
+}
+
+test "a player who is cut off comes back to the same draft" with scenarios {
+  with_server(() => {
+    rejoin = start_game_with_key()
+    _ = send("ann", "levy 1 3 7\nbrick n1\nopen n1")
+    bill = send("ann", "bill")
+    close("ann")
+    wait(3s)
+    expect send("ann2", rejoin).contains("open n1 (")
+    expect send("ann2", "bill") == bill
+    expect receive("bob").ends_with("ann has gone away.\nann is back.\n")
+
+    wait(3m)
+    expect receive("bob") == ""
+  })
+}
+
+test "a wrong key takes no seat, and closes the connection" with scenarios {
+  with_server(() => {
+    rejoin = start_game_with_key()
+    guess = each("rejoin london ann", rejoin.replace("london", "bath"), rejoin[..rejoin.size - 1])
+    reply = write_bytes("eve", "{guess}\n", 1s)
+    expect reply.bytes().ends_with("! No seat has that key. Goodbye.\n") and reply.is_closed()
+    expect send("bob", rejoin) == "! You're already in a town.\n"
+    expect receive("ann") == ""
+  })
+}
+
+test "when several connections claim a seat at once, just one keeps it" with scenarios {
+  with_server(() => {
+    rejoin = start_game_with_key()
+    heard = simulate(only: [], () => tasks.map_index(3, i => send("ann{i}", rejoin)))
+    expect heard.count(text => text.ends_with("somewhere else. Goodbye.\n")) == 2
+    expect receive("ann") == "You've rejoined from somewhere else. Goodbye.\n"
+    expect receive("bob") == "ann is back.\n".repeat(3)
+  })
+}

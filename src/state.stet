@@ -3,7 +3,7 @@
 import shared_state { SharedState, Table, Tx, Visitor }
 import tasks
 import ./refusal { Refusal }
-import ./town { Action, ClientId, Town }
+import ./town { Action, ClientId, NoSuchSeat, Town }
 
 const max_towns = 10_000
 const max_outbox_size = 64 << 10  // A client that falls further behind than this is disconnected.
@@ -53,13 +53,30 @@ pub fn State.disconnect(edit self, edit tx: Tx, client: ClientId) {
   @clients.remove(client)
 }
 
-pub fn State.join(edit self, edit tx: Tx, client: ClientId, name: Str, town: Str) fails Refusal {
+fn State.check_is_stranger(self, client: ClientId) fails Refusal {
   if @clients.at(client).town is not none { fail Refusal { reason: "You're already in a town." } }
+}
+
+pub fn State.join(edit self, edit tx: Tx, client: ClientId, name: Str, town: Str) fails Refusal {
+  @check_is_stranger(client)
   if @towns.size() >= max_towns and not @towns.has(town) {
     fail Refusal { reason: "There's no room for another town. Try again later." }
   }
 
   @towns.get_or_insert(town, Town(town, @turn_time)).join(client, name)
+  @clients.at_to_edit(client).town = town
+  @deliver_mail(edit tx, town)
+}
+
+pub fn State.rejoin(edit self, edit tx: Tx, client: ClientId, town: Str, key: Str)
+    fails Refusal | NoSuchSeat {
+  @check_is_stranger(client)
+  if not @towns.has(town) { fail NoSuchSeat {} }
+  if @towns.at_to_edit(town).rejoin(client, key) is some(displaced) {
+    @clients.at_to_edit(displaced).town = none
+    @send(edit tx, displaced, "You've rejoined from somewhere else. Goodbye.", is_last: true)
+  }
+
   @clients.at_to_edit(client).town = town
   @deliver_mail(edit tx, town)
 }
@@ -103,11 +120,14 @@ pub fn State.take_outbox(edit self, client: ClientId) -> Outbox {
 }
 
 fn State.deliver_mail(edit self, edit tx: Tx, town: Str) {
-  for message in @towns.at_to_edit(town).take_mail() {
-    edit outbox = @clients.at_to_edit(message.to).outbox
-    if outbox.is_last { continue }
-    outbox.is_last = outbox.text.size + message.text.size > max_outbox_size
-    outbox.text.add(if outbox.is_last { "You fell too far behind.\n" } else { "{message.text}\n" })
-    tx.wake_all(output_for(message.to))
-  }
+  for message in @towns.at_to_edit(town).take_mail() { @send(edit tx, message.to, message.text) }
+}
+
+fn State.send(edit self, edit tx: Tx, client: ClientId, text: Str, is_last: Bool = false) {
+  edit outbox = @clients.at_to_edit(client).outbox
+  if outbox.is_last { return }
+  is_full = outbox.text.size + text.size > max_outbox_size
+  outbox.text.add(if is_full { "You fell too far behind.\n" } else { "{text}\n" })
+  outbox.is_last = is_last or is_full
+  tx.wake_all(output_for(client))
 }

@@ -6,7 +6,7 @@ import server/listener
 import ./command
 import ./refusal { Refusal }
 import ./state { Shared }
-import ./town { ClientId }
+import ./town { ClientId, NoSuchSeat }
 
 const max_line_size = 256
 const greeting = "THE WINDOW TAX\nType `join NAME`, or `join NAME TOWN` to meet your friends.\n"
@@ -40,26 +40,42 @@ pub fn handle_connection(edit connection: listener.Connection) {
       () => shared_state.read(Shared, server => server.has_output(session.client)),
     ) else continue
 
-    {
-      match (command.parse(line) else continue) {
-        :quit => return connection.send("Goodbye.\n")
-        :in_town(action) => {
-          shared_state.change(Shared, (server, tx) => server.act(edit tx, session.client, action))
-        }
-        :join(name, town) => {
-          shared_state.change(
-            Shared,
-            (server, tx) => server.join(edit tx, session.client, name, town),
-          )
-
-          // A player may only listen. Keepalive drops a dead one.
-          connection.idle_timeout = forever
-        }
-      }
-    } catch Refusal(refusal) {
+    goes_on = run_line(edit connection, session.client, line) catch Refusal(refusal) {
       connection.send("! {refusal.reason}\n")
+      true
+    }
+
+    if not goes_on { return }
+  }
+}
+
+// Returns false if the connection should end.
+fn run_line(edit connection: listener.Connection, client: ClientId, line: [u8]) -> Bool {
+  match (command.parse(line) else return true) {
+    :in_town(action) =>
+      shared_state.change(Shared, (server, tx) => server.act(edit tx, client, action))
+    :join(name, town) => {
+      shared_state.change(Shared, (server, tx) => server.join(edit tx, client, name, town))
+      connection.idle_timeout = forever  // A player may only listen. Keepalive drops a dead one.
+    }
+    :rejoin(town, key) => {
+      shared_state.change(
+        Shared,
+        (server, tx) => server.rejoin(edit tx, client, town, key),
+      ) catch NoSuchSeat(_) {
+        connection.send("! No seat has that key. Goodbye.\n")
+        return false
+      }
+
+      connection.idle_timeout = forever
+    }
+    :quit => {
+      connection.send("Goodbye.\n")
+      return false
     }
   }
+
+  true
 }
 
 // The listener calls this whenever a connection ends, unless handle_connection returned normally.

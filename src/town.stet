@@ -1,5 +1,7 @@
 // A town is one group of players. It decides who is told what, and leaves the sending to its
 // caller.
+import codec
+import sha256
 import ./briefing { Question }
 import ./deal
 import ./game { Game }
@@ -21,7 +23,7 @@ pub type Action = start | ask(Question) | play(Move)
 
 // A player who leaves during a game keeps their seat until it ends.
 type Presence = here(ClientId) | away(since: MonotonicTime)
-data Seat { name: Text, presence: Presence }
+data Seat { name: Text, key: Text, presence: Presence }
 
 // During a game, the seats are in the order of its players.
 pub type Town {
@@ -56,8 +58,22 @@ pub fn Town.join(edit self, client: ClientId, name: Str) fails Refusal {
 
   if @seats.size >= max_players { fail Refusal { reason: "That town is full." } }
   if @seats.any(seat => seat.name == name) { fail Refusal { reason: "That name is taken." } }
-  @seats.push(Seat { name, presence: :here(client) })
+  key = codec.hex(Random.bytes(16))
+  @seats.push(Seat { name, key, presence: :here(client) })
+  @tell(@seats.size - 1, "If you're cut off during a game, come back with: rejoin {@name} {key}")
   @tell_all("{name} moves to {@name}. {@roll_call()}")
+}
+
+pub data NoSuchSeat {}
+
+// Gives the seat that has this key to a new connection. Returns the one that still held it, if any,
+// since a player often finds out that a connection is dead before the server does.
+pub fn Town.rejoin(edit self, client: ClientId, key: Str) -> ClientId? fails NoSuchSeat {
+  seat = @seats.find_where(each => sha256.constant_time_eq(each.key, key)) else fail NoSuchSeat {}
+  previous = replace(edit @seats[seat].presence, :here(client))
+  @tell_all("{@seats[seat].name} is back.")
+  @tell(seat, @situation(seat))
+  if previous is :here(displaced) { displaced } else { none }
 }
 
 pub fn Town.leave(edit self, client: ClientId) {

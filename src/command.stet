@@ -10,6 +10,8 @@ pub type Command =
   | join(name: Text, town: Text)
   | rejoin(town: Text, key: Text)
   | in_town(Action)
+  | help
+  | rules
   | quit
 
 // Returns none for a blank line.
@@ -21,6 +23,8 @@ pub fn parse(line: [u8]) -> Command? fails Refusal {
     ["join", name] => :join(parse_name(name), default_town)
     ["join", name, town] => :join(parse_name(name), parse_name(town))
     ["rejoin", town, key] => :rejoin(parse_name(town), key)
+    ["help"] => :help
+    ["rules"] => :rules
     ["quit"] => :quit
     else => :in_town(parse_action(words))
   }
@@ -42,7 +46,7 @@ fn parse_action(words: [Str]) -> Action fails Refusal {
     ["merge", ..] => :play(:order(merges(parse_bays(words[1..]).sorted())))
     ["undo"] => :play(:undo)
     ["done"] => :play(:done)
-    else => fail Refusal { reason: "That isn't a command." }
+    else => fail Refusal { reason: "That isn't a command. `help` lists them." }
   }
 }
 

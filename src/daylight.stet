@@ -4,7 +4,7 @@ import ./house { Bay, House, Plan, Room, Wall, bay_count, room_count, room_of, w
 
 pub const full_light = 10
 
-type Sunlight = Int where 0 <= it <= 4
+pub type Sunlight = Int where 0 <= it <= 4
 
 // The light from one room's openings.
 type Beam = Int where 0 <= it <= 4 * bay_count
@@ -13,7 +13,7 @@ const all_rooms: List<Room> = List.filled_by(room_count, room => room)
 const all_bays: List<Bay> = List.filled_by(bay_count, bay => bay)
 
 // Returns the light that one opening lets in.
-table sunlight(wall: Wall) -> Sunlight {
+pub table sunlight(wall: Wall) -> Sunlight {
   :north         => 2
   :east or :west => 3
   :south         => 4

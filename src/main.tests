@@ -237,3 +237,10 @@ test "when several connections claim a seat at once, just one keeps it" with sce
     expect receive("bob") == "ann is back.\n".repeat(3)
   })
 }
+
+test "a stranger can read the commands and the rules" with scenarios {
+  with_server(() => {
+    expect send("ann", "help").ends_with("rules, help, quit\n")
+    expect send("ann", "rules").contains("1 to brick up a bay, 3 to open one, and 2 to")
+  })
+}

@@ -4,12 +4,12 @@ import shared_state
 import tasks
 import server/listener
 import ./command
+import ./help
 import ./refusal { Refusal }
 import ./state { Shared }
 import ./town { ClientId, NoSuchSeat }
 
 const max_line_size = 256
-const greeting = "THE WINDOW TAX\nType `join NAME`, or `join NAME TOWN` to meet your friends.\n"
 
 pub const options: listener.Options = listener.Options {
   idle_timeout: 10m,
@@ -27,7 +27,7 @@ fn disconnect(client: ClientId) {
 
 pub fn handle_connection(edit connection: listener.Connection) {
   session = Session { client: shared_state.change(Shared, (server, _) => server.connect()) }
-  connection.send(greeting)
+  connection.send(help.greeting)
   loop {
     outbox = shared_state.change(Shared, (server, _) => server.take_outbox(session.client))
     connection.send(outbox.text)
@@ -69,6 +69,8 @@ fn run_line(edit connection: listener.Connection, client: ClientId, line: [u8]) 
 
       connection.idle_timeout = forever
     }
+    :help => connection.send(help.commands)
+    :rules => connection.send(help.rules)
     :quit => {
       connection.send("Goodbye.\n")
       return false

@@ -5,7 +5,6 @@ import tasks
 import ./refusal { Refusal }
 import ./town { Action, ClientId, NoSuchSeat, Town }
 
-const max_towns = 10_000
 const max_outbox_size = 64 << 10  // A client that falls further behind than this is disconnected.
 const output_added = tasks.Notify.new()
 
@@ -18,6 +17,7 @@ data Client { outbox: Outbox = Outbox {}, town: Text? = none }
 
 pub type State {
   turn_time: Duration,
+  max_towns: Int = 10_000,
   towns: Table<Text, Town> = Table(),
   clients: Table<ClientId, Client> = Table(),
   next_client: ClientId = 0,
@@ -57,12 +57,17 @@ fn State.check_is_stranger(self, client: ClientId) fails Refusal {
   if @clients.at(client).town is not none { fail Refusal { reason: "You're already in a town." } }
 }
 
-pub fn State.join(edit self, edit tx: Tx, client: ClientId, name: Str, town: Str) fails Refusal {
-  @check_is_stranger(client)
-  if @towns.size() >= max_towns and not @towns.has(town) {
+// Games that everyone has left go first, or one visitor could fill the server with them.
+fn State.make_room_for_a_town(edit self) fails Refusal {
+  if @towns.size() >= @max_towns { @towns.retain((_, town) => town.has_anyone_here()) }
+  if @towns.size() >= @max_towns {
     fail Refusal { reason: "There's no room for another town. Try again later." }
   }
+}
 
+pub fn State.join(edit self, edit tx: Tx, client: ClientId, name: Str, town: Str) fails Refusal {
+  @check_is_stranger(client)
+  if not @towns.has(town) { @make_room_for_a_town() }
   @towns.get_or_insert(town, Town(town, @turn_time)).join(client, name)
   @clients.at_to_edit(client).town = town
   @deliver_mail(edit tx, town)
@@ -90,9 +95,9 @@ pub fn State.act(edit self, edit tx: Tx, client: ClientId, action: Action) fails
 fn State.tick(edit self, edit tx: Tx, town: Str) {
   now = Clock.monotonic()
   edit ticking = @towns.get_to_edit(town) else return  // Its last player may have just left.
-  if ticking.is_deserted(now) { return @towns.remove(town) }
   ticking.tick(now)
   @deliver_mail(edit tx, town)
+  if @towns.at(town).is_deserted(now) { @towns.remove(town) }
 }
 
 // Ends overdue turns and closes deserted towns, until the server stops.

@@ -2,6 +2,7 @@
 import net
 import shared_state
 import tasks
+import server/config
 import server/listener
 import ./command
 import ./help
@@ -13,6 +14,7 @@ const max_line_size = 256
 
 pub const options: listener.Options = listener.Options {
   idle_timeout: 10m,
+  read_timeout: 10m,
   shutdown_timeout: 4s,
   memory_per_connection: 128 << 10,
   limits: tasks.Limits { cpu: :per_slice(10s), memory: 8 << 20 },
@@ -55,6 +57,7 @@ fn run_line(edit connection: listener.Connection, client: ClientId, line: [u8]) 
     :in_town(action) =>
       shared_state.change(Shared, (server, tx) => server.act(edit tx, client, action))
     :join(name, town) => {
+      if not config.has_memory_for_growth() { fail Refusal { reason: "The server is full." } }
       shared_state.change(Shared, (server, tx) => server.join(edit tx, client, name, town))
       connection.idle_timeout = forever  // A player may only listen. Keepalive drops a dead one.
     }

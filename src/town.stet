@@ -44,6 +44,8 @@ fn Seat.is_abandoned(self, now: MonotonicTime) -> Bool {
   @presence is :away(since) and now - since >= absence_limit
 }
 
+pub fn Town.has_anyone_here(self) -> Bool { @seats.any(seat => seat.presence is :here(_)) }
+
 pub fn Town.is_deserted(self, now: MonotonicTime) -> Bool {
   @seats.all(seat => seat.is_abandoned(now))
 }

@@ -97,17 +97,5 @@ pub proof fn bricking_never_brightens(home: House, bay: Bay, room: Room) {
       each => light_through(bricked, each, source),
       each => light_through(home, each, source),
     )
-    dimming_keeps_order(own_light(bricked, source), own_light(home, source), distances[source])
   }
-
-  sum_le(
-    all_rooms,
-    source => dimmed(own_light(bricked, source), distances[source]),
-    source => dimmed(own_light(home, source), distances[source]),
-  )
-}
-
-proof fn dimming_keeps_order(less: Beam, more: Beam, distance: Distance?) {
-  require less <= more
-  claim dimmed(less, distance) <= dimmed(more, distance)
 }

@@ -17,3 +17,23 @@
 5. The assessor never gets more than half of the tax, and a darker town never pays a larger share.
 6. Nobody sees or changes my remodeling before the year ends.
 7. Nobody can stall a game by going silent or leaving.
+
+## Other rules
+
+- Players are the assessor in the order that they joined. Nobody can join a game in progress.
+- Each assessor is dealt a new hand: two counting cards, four brackets and three exemptions.
+- A house has nine rooms, twelve openings at the start, and eight inner doors, of which two are shut.
+- Bricking up part of a merged window splits it. Nothing else unmerges one.
+- A command with several jobs is carried out whole or not at all. `levy` and `done` are final.
+- The town's average daylight and the assessor's pay are rounded down. A tied win is shared.
+- There's a reminder 30 seconds before a turn ends. Then an assessor who hasn't levied plays cards
+  1, 3 and 7, and a player who isn't done has their jobs so far built.
+- A player who leaves a game keeps their seat until it ends, and goes on paying tax. After two
+  minutes the game stops waiting for them. A town that everyone has left for that long is closed.
+- Rejoining closes any connection that still holds the seat. A wrong key closes the connection.
+- After a game, those who are still connected can `start` another.
+- A name or a town is up to 12 ASCII letters and digits. Case is ignored everywhere.
+- A mistyped command gets a line that begins with `!`, and the connection stays open.
+- A connection is closed for a line over 256 bytes, for falling 64 KB behind in reading, or for ten
+  minutes of silence before joining or partway through a line.
+- The server holds 10,000 towns. When it's full, towns with nobody connected are closed at once.

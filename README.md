@@ -1,6 +1,78 @@
 # The Window Tax
 
-A game server that players reach with any line-by-line TCP client.
+A game for two to six players, over plain TCP. You take turns writing the tax on windows, and then
+everyone secretly remodels to keep the most daylight for the least money.
 
     stet build
     tmp/main --listen 127.0.0.1:1696
+
+Each player connects with any line-by-line client, such as `nc 127.0.0.1 1696`. A turn lasts up to
+five minutes, which `--turn-seconds N` changes. Games are kept in memory, and end with the server.
+
+## Playing
+
+| Type | To |
+|-|-|
+| `join ann`, `join ann bath` | Move to london, or to a town that you name. Each town has its own game |
+| `start` | Start a game with everyone in town |
+| `try 1 3 7`, `levy 1 3 7` | As assessor, see what those cards would raise, or make them law |
+| `brick n1`, `open n1`, `merge n1 n2` | Remodel. Each takes several bays, and shows your new daylight and tax |
+| `undo`, `done` | Take back a job, or finish for the year |
+| `look`, `house`, `bill`, `scores` | See where things stand. `house bob` and `bill bob` show a neighbor's |
+| `rejoin TOWN KEY` | Take your seat back, with the key that `join` gave you |
+| `rules`, `help`, `quit` | Read the rules or the commands, or leave |
+
+            n1     n2       n3     n4       n5     n6
+       ####oooo############oooo###oooo####################
+    w1 oo               |. . . . . . . .|. . . . . . . .oo e1
+       ##   pantry 9     .  nursery 6  .|. workshop 6  .##
+    w2 ##               |. . . . . . . .|. . . . . . . .oo e2
+       ##------   ------+---------------+------   ------##
+    w3 ##               |...............|...............## e3
+       ##   library 8    ... hall 3 ....x.. parlor 3 ...##
+    w4 oo               |...............|...............## e4
+       ##------   ------+------xxx------+---------------##
+    w5 ##. . . . . . . .|               |               oo e5
+       ##. . dairy 6 . .|   kitchen 9      bedroom 10   ##
+    w6 ##. . . . . . . .|               |               oo e6
+       ####oooo############oooo###################oooo####
+            s1     s2       s3     s4       s5     s6
+    # brick   o window   x shut door   gap: open door   number: daylight
+
+- **Daylight.** An opening lets in 4 in the south wall, 3 in the east or west, and 2 in the north.
+  A room gets the light of its own openings, and that of each other room's, halved and rounded down
+  at each open door on the way, up to 10 in all. Houses differ, but each starts with 60.
+- **The tax.** The assessor plays one counting card, which says which openings are one window, and
+  one or more each of brackets and exemptions. A window is exempt if one card covers all of it. The
+  rest are taxed, each at the highest rate of the brackets that their number reaches.
+- **Remodeling.** You get five jobs a year. Bricking up costs 1 shilling, merging two openings 2,
+  and opening a bay 3. Merging changes the count, and not the light.
+- **The assessor's pay** is 50% of the town's tax, less 2 points for each point that the houses'
+  average daylight is below 60.
+- **Your score** is each year's daylight, less what you spend, plus your pay. A game lasts five to
+  eight years, so that everyone is the assessor equally often.
+
+## What's proved
+
+- A bill lists each opening exactly once. Its windows, exemptions, rate and total follow the cards.
+- When a year ends, every player is charged their builder's cost and the bill that the one levied
+  tax gives their house. Being the assessor changes only the pay.
+- A room with no open path to a window gets no daylight.
+- Bricking up an opening never brightens any room.
+- The assessor gets at most half of the tax, and never more of the same tax from a darker town.
+- Ordering or undoing a job leaves the other players' drafts, and all that's public in the game, as
+  they were.
+
+## What's only tested
+
+- How much light a room does get, against a plain version, and which room and wall a bay is in.
+- That the cards that you name are the ones levied, and that your draft is your jobs carried out.
+- The printed bills and plans, and that no reply shows another player's draft.
+- Dealing, turn order, deadlines, leaving and rejoining, including players who act at once.
+- Fifty six-player games at once on the built server.
+
+## The code
+
+In src/, the rules are `house`, `daylight`, `counting`, `tax`, `pay`, `deal`, `draft`, `year_end`
+and `game`. The words are `command`, `help`, `drawing`, `report` and `briefing`. `town` seats the
+players and times their turns, `state` holds the towns and outboxes, and `talk` runs a connection.

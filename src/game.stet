@@ -4,7 +4,7 @@ import ./deal
 import ./draft { Draft }
 import ./house { House, Job }
 import ./refusal { Refusal }
-import ./tax { Card, Tax }
+import ./tax { Card, Tax, has_card }
 import ./year_end { Account, YearEnd, settle }
 
 const first_year = 1696
@@ -57,8 +57,20 @@ pub fn Game.is_waiting_for(self, seat: Int) -> Bool {
   }
 }
 
+// Whether the tax has each card of the hand that was named by its number, and no other card.
+spec fn is_named_tax(tax: Tax, hand: [Card], numbers: [Int]) -> Bool {
+  (every number in numbers { 1 <= number <= hand.size }) and every card: Card {
+    has_card(tax, card)
+      == any index in 0..hand.size { numbers.has(index + 1) and hand[index] == card }
+  }
+}
+
 // Returns the tax that these cards would make. They're numbered from 1, as the assessor sees them.
 pub fn Game.proposed_tax(self, seat: Int, numbers: [Int]) -> Tax fails Refusal {
+  claim if succeeds {
+    seat == @assessor() and @phase is :assessing(hand) and is_named_tax(result, hand, numbers)
+  }
+
   :assessing(hand) = @phase else fail Refusal { reason: "The tax has already been levied." }
   if seat != @assessor() { fail Refusal { reason: "You aren't this year's assessor." } }
   if numbers.any(number => number < 1 or number > hand.size) {
@@ -67,6 +79,11 @@ pub fn Game.proposed_tax(self, seat: Int, numbers: [Int]) -> Tax fails Refusal {
 
   var cards = List<Card>()
   for index, card in hand {
+    invariant every each: Card {
+      cards.has(each)
+        == any earlier in 0..index { numbers.has(earlier + 1) and hand[earlier] == each }
+    }
+
     if numbers.has(index + 1) { cards.push(card) }
   }
 
@@ -74,6 +91,14 @@ pub fn Game.proposed_tax(self, seat: Int, numbers: [Int]) -> Tax fails Refusal {
 }
 
 pub fn Game.levy(edit self, seat: Int, numbers: [Int]) fails Refusal {
+  // Only the assessor levies, and the tax is just the cards that they named.
+  claim if succeeds {
+    seat == (old self).assessor()
+      and old @phase is :assessing(hand)
+      and @phase is :remodeling(levied, _)
+      and is_named_tax(levied, hand, numbers)
+  }
+
   @phase = :remodeling(@proposed_tax(seat, numbers), @players.map(player => Draft(player.home)))
   @is_done = List.filled(@players.size, false)
 }

@@ -41,3 +41,28 @@ test "remodeling shows only when the last player is done, and can't change after
   expect game.players[0].home.is_open.count(is_open => is_open) == 11
   expect game.year() == 1697 and game.assessor() == 1
 }
+
+// The claims would also hold if every choice were refused.
+test "any choice of one counting card, some brackets and some exemptions can be levied" {
+  start = game_of(2)
+  :assessing(hand) = start.view(0) else panic("nobody is assessing")
+  for choice in 0..1 << 9 {
+    numbers = [1, 2, 3, 4, 5, 6, 7, 8, 9].filter(number => (choice >> (number - 1)) % 2 == 1)
+    var game = copy start
+    if numbers.count(number => number <= 2) == 1
+        and numbers.any(number => 3 <= number <= 6)
+        and numbers.any(number => number >= 7) {
+      game.levy(0, numbers.reversed())
+      :remodeling(levied, _) = game.view(1) else panic("nobody is remodeling")
+      expect cards_in(levied) == numbers.map(number => hand[number - 1])
+    } else {
+      expect game.levy(0, numbers) fails Refusal { .. }
+    }
+  }
+}
+
+fn cards_in(levied: Tax) -> List<Card> {
+  [Card.counting(levied.counting)]
+    + levied.brackets.map(bracket => Card.bracket(bracket))
+    + levied.exemptions.map(exemption => Card.exemption(exemption))
+}

@@ -20,16 +20,18 @@ pub data Tax { counting: Counting, brackets: List<Bracket>, exemptions: List<Exe
 pub data Item { window: Window, exemption: Exemption?, charge: Rate }
 pub data Bill { items: List<Item>, taxed_windows: Int, rate: Rate, total: Charge }
 
+pub spec fn has_card(tax: Tax, card: Card) -> Bool {
+  match card {
+    :counting(rule) => tax.counting == rule
+    :bracket(bracket) => tax.brackets.has(bracket)
+    :exemption(exemption) => tax.exemptions.has(exemption)
+  }
+}
+
 pub fn Tax.of(cards: [Card]) -> Tax fails Refusal {
   // The tax is made of all the cards that were played, and no others.
   claim if succeeds {
-    every card: Card {
-      cards.has(card) == match card {
-        :counting(rule) => result.counting == rule
-        :bracket(bracket) => result.brackets.has(bracket)
-        :exemption(exemption) => result.exemptions.has(exemption)
-      }
-    }
+    every card: Card { has_card(result, card) == cards.has(card) }
   }
 
   var rules = List<Counting>(), brackets = List<Bracket>(), exemptions = List<Exemption>()

@@ -6,6 +6,9 @@ pub const full_light = 10
 
 pub type Sunlight = Int where 0 <= it <= 4
 
+pub type RoomLight = Int where 0 <= it <= full_light
+pub type HouseLight = Int where 0 <= it <= full_light * room_count
+
 // The light from one room's openings.
 type Beam = Int where 0 <= it <= 4 * bay_count
 
@@ -67,9 +70,7 @@ fn dimmed(light: Beam, distance: Distance?) -> Beam {
   if distance is some(doors) { light >> doors } else { 0 }
 }
 
-pub fn in_room(home: House, room: Room) -> Int {
-  claim 0 <= result <= full_light
-
+pub fn in_room(home: House, room: Room) -> RoomLight {
   // A room with no open path to a window gets no daylight.
   claim if result > 0 {
     any bay in all_bays {
@@ -81,7 +82,7 @@ pub fn in_room(home: House, room: Room) -> Int {
   min(all_rooms.sum(source => dimmed(own_light(home, source), distances[source])), full_light)
 }
 
-pub fn in_house(home: House) -> Int { all_rooms.sum(room => in_room(home, room)) }
+pub fn in_house(home: House) -> HouseLight { all_rooms.sum(room => in_room(home, room)) }
 
 pub proof fn bricking_never_brightens(home: House, bay: Bay, room: Room) {
   claim in_room(home.bricked(bay), room) <= in_room(home, room)

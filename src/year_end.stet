@@ -1,11 +1,11 @@
 // Works out a year's accounts, once everyone has remodeled.
-import ./daylight
+import ./daylight { HouseLight }
 import ./draft { Draft }
 import ./house { House, Job }
 import ./pay
 import ./tax { Bill, Tax }
 
-pub data Account { home: House, jobs: List<Job>, builder: Int, bill: Bill, daylight: Int }
+pub data Account { home: House, jobs: List<Job>, builder: Int, bill: Bill, daylight: HouseLight }
 
 // There's an account for each player, in the order of their seats.
 pub data YearEnd { accounts: List<Account>, revenue: Size, average_daylight: Size, pay: Size }
@@ -25,6 +25,10 @@ pub fn Account.net(self) -> Int { @daylight - @builder - @bill.total }
 
 pub fn settle(levied: Tax, drafts: [Draft]) -> YearEnd {
   require not drafts.is_empty()
+
+  // A year whose accounts couldn't be worked out would never end.
+  claim never panics
+  claim terminates
 
   claim result.accounts.size == drafts.size
   claim every seat, draft in drafts { result.accounts[seat] == account(levied, draft) }

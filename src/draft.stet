@@ -4,7 +4,11 @@ import ./refusal { Refusal }
 
 pub const max_jobs = 5
 
-pub type Draft { before: House, pub readonly jobs: List<Job>, pub readonly home: House }
+pub type Draft {
+  pub readonly before: House,
+  pub readonly jobs: List<Job>,
+  pub readonly home: House,
+}
   claim @jobs.size <= max_jobs
 
 pub fn Draft.new(home: House) -> Draft { Draft { before: home, jobs: [], home } }

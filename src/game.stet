@@ -30,6 +30,13 @@ pub type Game {
 }
   claim @players.size > 0 and @is_done.size == @players.size
   claim if @phase is :remodeling(_, drafts) { drafts.size == @players.size }
+  // Each player remodels their own house.
+  claim if @phase is :remodeling(_, drafts) {
+    every seat, draft in drafts { draft.before == @players[seat].home }
+  }
+  // No move changes the tax once it's levied, and only the end of a year changes a house or a
+  // score.
+  claim every method { is_same_year(old self, self) or is_settled(old self, self) }
 
 pub fn Game.new(names: [Text], seed: u64) -> Game {
   require not names.is_empty()
@@ -129,34 +136,50 @@ pub fn Game.finish(edit self, seat: Int) fails Refusal {
   if @is_done.all(is_done => is_done) { @end_year() }
 }
 
+// Whether one year has ended, and has been charged to the players by the tax that was levied.
+spec fn is_settled(before: Game, after: Game) -> Bool {
+  :remodeling(levied, drafts) = before.phase else return false
+  end = settle(levied, drafts)
+  after.years_played == before.years_played + 1
+    and after.last_year is some(past)
+    and past.levied == levied
+    and past.end == end
+    and past.assessor == before.assessor()
+    and after.players.size == before.players.size
+    and every seat, was in before.players {
+      // One tax for every house. Being the assessor changes nothing but the pay.
+      now = after.players[seat]
+      now.name == was.name
+        and now.home == drafts[seat].home
+        and now.spent == was.spent + drafts[seat].cost() + levied.bill(now.home).total
+        and now.daylight == was.daylight + end.accounts[seat].daylight
+        and now.earned == was.earned + if seat == before.assessor() { end.pay } else { 0 }
+    }
+}
+
+// Whether the houses, the scores and any tax that had been levied are as they were.
+spec fn is_same_year(before: Game, after: Game) -> Bool {
+  after.years_played == before.years_played
+    and after.players == before.players
+    and after.last_year == before.last_year
+    and if before.phase is :remodeling(levied, _) {
+      after.phase is :remodeling(still_levied, _) and still_levied == levied
+    }
+}
+
 fn Game.end_year(edit self) {
-  claim @players.size == old @players.size
-  claim if old @phase is :remodeling(levied, drafts) {
-    end = settle(levied, drafts)
-    @last_year is some(past)
-      and past.levied == levied
-      and past.end == end
-      and every seat, before in old @players {
-        // One tax for every house. Being the assessor changes nothing but the pay.
-        after = @players[seat]
-        after.home == drafts[seat].home
-          and after.spent == before.spent + drafts[seat].cost() + levied.bill(after.home).total
-          and after.daylight == before.daylight + end.accounts[seat].daylight
-          and after.earned
-            == before.earned + if seat == (old self).assessor() { end.pay } else { 0 }
-      }
-  }
+  claim if old @phase is :remodeling(_, _) { is_settled(old self, self) }
 
   :remodeling(levied, drafts) = @phase else panic("a year ends only after remodeling")
   end = settle(levied, drafts)
-  assessor = @assessor()
+  (year, assessor, length) = (@year(), @assessor(), @length())
   @players = List.filled_by(@players.size, seat => {
     @players[seat].after_year(end.accounts[seat], if seat == assessor { end.pay } else { 0 })
   })
 
-  @last_year = PastYear { year: @year(), assessor, levied, end }
+  @last_year = PastYear { year, assessor, levied, end }
   @years_played += 1
-  @phase = if @years_played == @length() { :over } else { :assessing(deal.hand(edit @rng)) }
+  @phase = if @years_played == length { :over } else { :assessing(deal.hand(edit @rng)) }
 }
 
 fn Player.after_year(self, account: Account, pay: Int) -> Player {

@@ -1,5 +1,5 @@
 // The jobs that a player has ordered this year, which nobody else sees until the year ends.
-import ./house { House, Job, price }
+import ./house { House, Job, after_job, price }
 import ./refusal { Refusal }
 
 pub const max_jobs = 5
@@ -10,6 +10,13 @@ pub type Draft {
   pub readonly home: House,
 }
   claim @jobs.size <= max_jobs
+  // The house that's taxed is what the jobs that are paid for make of the one at the year's start.
+  claim @home == after_jobs(@before, @jobs)
+
+spec fn after_jobs(home: House, jobs: [Job]) -> House {
+  last = jobs.last() else return home
+  after_job(after_jobs(home, jobs[..jobs.size - 1]), last)
+}
 
 pub fn Draft.new(home: House) -> Draft { Draft { before: home, jobs: [], home } }
 
@@ -29,6 +36,9 @@ pub fn Draft.order(edit self, jobs: [Job]) fails Refusal {
 }
 
 pub fn Draft.undo(edit self) fails Refusal {
+  claim fails == (old @jobs).is_empty()
+  claim if succeeds { @jobs == (old @jobs)[..old @jobs.size - 1] }
+
   if @jobs.pop() is none { fail Refusal { reason: "There's nothing to undo." } }
   @home = remodeled(@before, @jobs) catch _ { panic("these jobs were accepted before") }
 }
@@ -36,6 +46,13 @@ pub fn Draft.undo(edit self) fails Refusal {
 pub fn Draft.cost(self) -> Int { @jobs.sum(job => price(job)) }
 
 fn remodeled(take home: House, jobs: [Job]) -> House fails Refusal {
-  for job in jobs { home.remodel(job) }
+  claim if succeeds { result == after_jobs(old home, jobs) }
+
+  for done, job in jobs {
+    invariant home == after_jobs(old home, jobs[..done])
+
+    home.remodel(job)
+  }
+
   home
 }

@@ -65,16 +65,44 @@ pub fn House.new(take plan: Plan, is_open: [Bool; bay_count]) -> House {
 
 // Returns the house with one bay bricked up. That splits any window that the bay was part of.
 pub fn House.bricked(take self, bay: Bay) -> House {
+  claim every each in 0..bay_count {
+    result.is_open[each] == ((old @is_open)[each] and each != bay)
+  }
+
   @is_open[bay] = false
   @is_merged_with_next[bay] = false
   if bay > 0 { @is_merged_with_next[bay - 1] = false }
   self
 }
 
+pub spec fn can_do(home: House, job: Job) -> Bool {
+  match job {
+    :brick(bay) => home.is_open[bay]
+    :open(bay) => not home.is_open[bay]
+    :merge(bay) => bay % 6 < 5
+      and home.is_open[bay]
+      and home.is_open[bay + 1]
+      and not home.is_merged_with_next[bay]
+  }
+}
+
+pub spec fn after_job(home: House, job: Job) -> House {
+  if not can_do(home, job) { return home }
+  var after = copy home
+  match job {
+    :brick(bay) => after = home.bricked(bay)
+    :open(bay) => after.is_open[bay] = true
+    :merge(bay) => after.is_merged_with_next[bay] = true
+  }
+
+  after
+}
+
 pub fn House.remodel(edit self, job: Job) fails Refusal {
+  claim succeeds == can_do(old self, job)
   claim if fails { self == old self }
   claim @plan == old @plan
-  claim if succeeds and job is :brick(bay) { self == (old self).bricked(bay) }
+  claim if succeeds { self == after_job(old self, job) }
 
   match job {
     :brick(bay) => {

@@ -2,7 +2,7 @@
 import ./daylight
 import ./draft { max_jobs }
 import ./drawing
-import ./game { Game, PastYear }
+import ./game { Game, PastYear, is_private_to }
 import ./house { House }
 import ./refusal { Refusal }
 import ./report
@@ -107,4 +107,32 @@ pub fn year_in_review(game: Game, seat: Int, past: PastYear) -> Text {
 
     {report.scores(game.players)}
     """
+}
+
+type Reply = answered(Text) | refused(Refusal)
+
+fn reply_to(game: Game, seat: Int, question: Question) -> Reply {
+  :answered(answer(game, seat, question) catch refusal { return :refused(refusal) })
+}
+
+pub proof fn waiting_hides_drafts(before: Game, after: Game, owner: Int) {
+  require is_private_to(owner, before, after)
+
+  claim waiting_for(after) == waiting_for(before)
+}
+
+// Whatever the owner has ordered, another player gets the same answer, or the same refusal, to
+// every question. Nothing calls this. It's here to be proved.
+pub fn answers_hide_drafts(
+  before: Game,
+  after: Game,
+  owner: Int,
+  seat: Int,
+  question: Question,
+) -> Bool fails nothing {
+  proved require is_private_to(owner, before, after), 0 <= seat < before.players.size, seat != owner
+  claim result
+
+  proof waiting_hides_drafts(before, after, owner)
+  reply_to(after, seat, question) == reply_to(before, seat, question)
 }

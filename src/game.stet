@@ -78,6 +78,10 @@ pub fn Game.proposed_tax(self, seat: Int, numbers: [Int]) -> Tax fails Refusal {
     seat == @assessor() and @phase is :assessing(hand) and is_named_tax(result, hand, numbers)
   }
 
+  claim if @phase is :remodeling(_, _) {
+    fails Refusal { reason: "The tax has already been levied." }
+  }
+
   :assessing(hand) = @phase else fail Refusal { reason: "The tax has already been levied." }
   if seat != @assessor() { fail Refusal { reason: "You aren't this year's assessor." } }
   if numbers.any(number => number < 1 or number > hand.size) {
@@ -131,6 +135,18 @@ pub fn Game.undo(edit self, seat: Int) fails Refusal {
 
 // The year ends when the last player finishes.
 pub fn Game.finish(edit self, seat: Int) fails Refusal {
+  // Nobody can end the year, and so see the drafts, while another player is still remodeling.
+  claim (@years_played != old @years_played)
+    == (succeeds and every other in 0..old @players.size {
+      other == seat or not (old self).is_waiting_for(other)
+    })
+
+  claim if @years_played == old @years_played {
+    @phase == old @phase and every other in 0..@players.size {
+      other == seat or @is_waiting_for(other) == (old self).is_waiting_for(other)
+    }
+  }
+
   @check_can_remodel(seat)
   @is_done[seat] = true
   if @is_done.all(is_done => is_done) { @end_year() }
@@ -208,8 +224,10 @@ pub fn Game.view(self, seat: Int) -> View {
 }
 
 // Whether a change is invisible to everyone but the player in this seat.
-spec fn is_private_to(seat: Int, before: Game, after: Game) -> Bool {
+pub spec fn is_private_to(seat: Int, before: Game, after: Game) -> Bool {
   identical(after, Game { ..before, phase: after.phase })
+    and (after.phase == before.phase
+      or (before.phase is :remodeling(_, _) and after.phase is :remodeling(_, _)))
     and every other in 0..before.players.size {
       after.is_waiting_for(other) == before.is_waiting_for(other)
         and (other == seat or after.view(other) == before.view(other))

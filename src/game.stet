@@ -233,3 +233,9 @@ pub spec fn is_private_to(seat: Int, before: Game, after: Game) -> Bool {
         and (other == seat or after.view(other) == before.view(other))
     }
 }
+
+// The draft of a player who is still remodeling.
+pub spec fn unfinished_draft(game: Game, seat: Int) -> Draft? {
+  :remodeling(_, drafts) = game.phase else return none
+  if game.is_done.get(seat) == false { drafts.get(seat) } else { none }
+}

@@ -4,7 +4,7 @@ import codec
 import sha256
 import ./briefing { Question }
 import ./deal
-import ./game { Game }
+import ./game { Game, is_private_to, unfinished_draft }
 import ./house { Job }
 import ./refusal { Refusal }
 
@@ -25,7 +25,6 @@ pub type Action = start | ask(Question) | play(Move)
 type Presence = here(ClientId) | away(since: MonotonicTime)
 data Seat { name: Text, key: Text, presence: Presence }
 
-// During a game, the seats are in the order of its players.
 pub type Town {
   name: Text,
   turn_time: Duration,
@@ -35,6 +34,11 @@ pub type Town {
   game: Game? = none,
   mail: List<Message> = [],
 }
+  // During a game, the seats are in the order of its players.
+  claim if @game is some(game) {
+    @seats.size == game.players.size
+      and every index, seat in @seats { seat.name == game.players[index].name }
+  }
 
 pub fn Town.new(name: Str, turn_time: Duration) -> Town {
   Town { name, turn_time, deadline: Clock.monotonic() }
@@ -71,6 +75,13 @@ pub data NoSuchSeat {}
 // Gives the seat that has this key to a new connection. Returns the one that still held it, if any,
 // since a player often finds out that a connection is dead before the server does.
 pub fn Town.rejoin(edit self, client: ClientId, key: Str) -> ClientId? fails NoSuchSeat {
+  claim identical(@game, old @game)
+
+  // A seat goes only to someone who has its key.
+  claim succeeds == (old @seats).any(seat => seat.key == key)
+  claim @seats.size == old @seats.size
+    and every index, seat in old @seats { seat.key == key or @seats[index] == seat }
+
   seat = @seats.find_where(each => sha256.constant_time_eq(each.key, key)) else fail NoSuchSeat {}
   previous = replace(edit @seats[seat].presence, :here(client))
   @tell_all("{@seats[seat].name} is back.")
@@ -79,6 +90,8 @@ pub fn Town.rejoin(edit self, client: ClientId, key: Str) -> ClientId? fails NoS
 }
 
 pub fn Town.leave(edit self, client: ClientId) {
+  claim identical(@game, old @game)
+
   seat = @seat_of(client)
   if @game is none {
     left = @seats.remove(seat)
@@ -90,6 +103,20 @@ pub fn Town.leave(edit self, client: ClientId) {
 }
 
 pub fn Town.act(edit self, client: ClientId, action: Action) fails Refusal {
+  // A question, an order or an undo is answered on that connection alone, and changes nothing but
+  // that player's draft.
+  claim if action is :ask(_) | :play(:order(_) | :undo) { is_unnoticed(client, old self, self) }
+
+  // Nor can any other move touch the draft of a neighbor who is still remodeling, or end their
+  // turn.
+  claim every index, seat in old @seats {
+    if seat.presence != :here(client)
+        and old @game is some(was)
+        and unfinished_draft(was, index) is some(draft) {
+      @game is some(now) and unfinished_draft(now, index) == draft
+    }
+  }
+
   seat = @seat_of(client)
   match action {
     :start => @start()
@@ -218,4 +245,18 @@ fn Town.tell(edit self, seat: Int, text: Str) {
 
 fn Town.tell_all(edit self, text: Str) {
   for seat in 0..@seats.size { @tell(seat, text) }
+}
+
+// Whether nobody but this client was told anything, and nothing changed that another could see.
+spec fn is_unnoticed(client: ClientId, before: Town, after: Town) -> Bool {
+  identical(after, Town { ..before, game: after.game, mail: after.mail })
+    and before.mail.is_prefix_of(after.mail)
+    and (every message in after.mail[before.mail.size..] { message.to == client })
+    and match (before.game, after.game) {
+      (some(was), some(now)) => any seat in 0..before.seats.size {
+        before.seats[seat].presence == :here(client) and is_private_to(seat, was, now)
+      }
+      (none, none) => true
+      else => false
+    }
 }

@@ -1,4 +1,5 @@
 // These tests run the real main on a simulated network and clock.
+import clock { FakeRandom }
 import tasks
 import server/scenarios { checkpoint, close, send_sigterm, wait, write_bytes }
 
@@ -125,6 +126,61 @@ test "nobody hears of another player's remodeling, however they ask" with scenar
   })
 }
 
+// Returns the line that takes a seat back, from what `join` said.
+fn rejoin_line(welcome: Str) -> Text {
+  (welcome.cut_text("come back with: ").1 else panic("no key")).cut('\n').0
+}
+
+// Runs a server with the same houses and cards each time. In the second year, ann types `secrets`,
+// and then all that can happen before a year ends does. Returns what everyone but her was sent.
+fn overheard(secrets: [Str]) -> List<Text> {
+  var heard = List<Text>()
+  with Random = FakeRandom {} {
+    with_server(() => {
+      others = ["bob", "cat", "dan", "neighbor", "stranger"]
+      (ann_key, bob_key) =
+        (rejoin_line(send("ann", "join ann")), rejoin_line(send("bob", "join bob")))
+      _ = send("neighbor", "join eve bath")
+      start_game(["cat", "dan"])
+      _ = send("ann", "levy 1 3 7\nbrick n1\nopen n1")
+      for name in ["ann", "bob", "cat", "dan"] { _ = send(name, "done") }
+      expect send("bob", "levy 1 3 7").contains("year 2 of 8: bob's tax")
+
+      questions = "look\nhouse\nhouse ann\nbill\nbill ann\nscores\ntry 1 3 7\nlevy 1 3 7\nstart"
+      for secret in secrets {
+        _ = send("ann", secret)
+        for name in others { heard.push(send(name, questions)) }
+      }
+
+      heard.push(send("bob", "brick n1\nopen n1\nmerge n1 n2\nundo\nundo\nundo"))
+      heard.push(send("cat", "done"))
+      close("ann")
+      expect send("ann2", ann_key).contains("(0 of 5 jobs)") == secrets.all(line => line == "help")
+      close("bob")
+      heard.push(send("bob", bob_key))
+      expect send("ann2", "done").contains("ann is done.")
+      heard.push(send("stranger", "join ann"))
+      wait(270s)
+      for name in others { heard.push(send(name, questions)) }
+    })
+  }
+
+  heard
+}
+
+test "nothing that others are sent depends on a draft, until the year ends" with scenarios {
+  secrets = [
+    "brick n1\nopen n1",
+    "open s1\nopen s2\nmerge s1 s2",
+    "undo",
+    "brick e1 e2 e3 e4 e5 e6",
+    "bill\nhouse\nlook",
+  ]
+  heard = overheard(secrets)
+  expect heard == overheard(secrets.map(_ => "help"[..]))
+  expect heard.any(text => text.contains("30 seconds left."))
+}
+
 test "when all are done at once, the year ends once" with scenarios {
   with_server(() => {
     names = ["ann", "bob", "cat"]
@@ -198,7 +254,7 @@ fn start_game_with_key() -> Text {
   _ = send("bob", "join bob")
   _ = send("bob", "start")
   _ = receive("ann")
-  (welcome.cut_text("come back with: ").1 else panic("no key")).cut('\n').0
+  rejoin_line(welcome)
 }
 
 test "a player who is cut off comes back to the same draft" with scenarios {
@@ -214,6 +270,19 @@ test "a player who is cut off comes back to the same draft" with scenarios {
 
     wait(3m)
     expect receive("bob") == ""
+  })
+}
+
+test "a key is long, new each time, and told only to its owner" with scenarios {
+  with_server(() => {
+    _ = send("bob", "join bob")
+    first = rejoin_line(send("ann", "join ann"))
+    close("ann")
+    second = rejoin_line(send("ann", "join ann"))
+    expect first != second and second.size == "rejoin london ".size + 32
+    _ = send("ann", "start")
+    _ = send("ann2", second)
+    expect not send("bob", "look\nhouse ann\nscores").contains(second.last_bytes(32))
   })
 }
 

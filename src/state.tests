@@ -1,4 +1,4 @@
-import ./house { Job }
+import ./house { Bay, Job }
 
 fn State.seat(edit self, edit tx: Tx, name: Str, town: Str) -> ClientId {
   client = @connect()
@@ -94,4 +94,93 @@ test "a town closes as soon as its game ends with everyone away" {
   }
 
   expect state.towns.is_empty()
+}
+
+// A game of three, in which each player keeps to their own seat.
+type Trio { state: State, clients: List<ClientId>, keys: List<Text> }
+
+fn Trio.new() -> Trio {
+  var state = State { turn_time: 5m }, tx = Tx.for_test()
+  clients = ["ann", "bob", "cat"].map(name => state.seat(edit tx, name, "bath"))
+  keys = clients.map(client => state.take_outbox(client).text.cut('\n').0.last_bytes(32) + "")
+  state.act(edit tx, clients[0], :start)
+  Trio { state, clients: copy clients[..], keys: copy keys[..] }
+}
+
+type Deed =
+  | look
+  | scores
+  | house(Who)
+  | bill(Who)
+  | forecast
+  | start
+  | levy
+  | order(Job)
+  | undo
+  | done
+  | leave
+  | rejoin
+  | pause
+
+// Returns the reason, if it's refused. As on the server, that then changes nothing.
+fn Trio.perform(edit self, who: Who, deed: Deed) -> Text? {
+  var draft = copy @state, tx = Tx.for_test()
+  names: List<Text> = ["ann", "bob", "cat"]
+  action: Action = match deed {
+    :look => :ask(:look)
+    :scores => :ask(:scores)
+    :house(owner) => :ask(:house(names[owner]))
+    :bill(owner) => :ask(:bill(names[owner]))
+    :forecast => :ask(:forecast([1, 3, 7]))
+    :start => :start
+    :levy => :play(:levy([2, 4, 8]))
+    :order(job) => :play(:order([job]))
+    :undo => :play(:undo)
+    :done => :play(:done)
+    :leave | :rejoin => {
+      @state.disconnect(edit tx, @clients[who])
+      @clients[who] = @state.connect()
+      if deed is :rejoin {
+        @state.rejoin(edit tx, @clients[who], "bath", @keys[who]) catch _ { return "no seat" }
+      }
+
+      return none
+    }
+    :pause => return none
+  }
+
+  draft.act(edit tx, @clients[who], action) catch refusal { return refusal.reason }
+  @state = draft
+  none
+}
+
+fn Trio.heard_by(edit self, who: Who) -> Text { @state.take_outbox(@clients[who]).text }
+
+fn Trio.tick(edit self) {
+  var tx = Tx.for_test()
+  @state.tick(edit tx, "bath")
+}
+
+test "bob and cat can't tell what ann has ordered, whatever anyone does" (
+  bay: Bay,
+  deeds: List<(Who, Deed)>,
+) {
+  var idle = Trio()
+  _ = idle.perform(0, :levy)
+  var busy = copy idle
+  expect busy.perform(0, :order(:brick(bay))) is none or busy.perform(0, :order(:open(bay))) is none
+
+  for (who, deed) in deeds {
+    if who == 2 and deed is :leave { continue }  // Cat stays, to hear when the year ends.
+    if deed is :pause { _ = tasks.sleep(135s) }
+    refusal = busy.perform(who, deed)
+    is_secret = who == 0 and deed is :order(_) | :undo
+    if not is_secret { expect idle.perform(who, deed) == refusal }
+    idle.tick()
+    busy.tick()
+
+    heard = (idle.heard_by(1), idle.heard_by(2))
+    if heard.1.contains("== The bills") { return }
+    expect (busy.heard_by(1), busy.heard_by(2)) == heard
+  }
 }

@@ -34,6 +34,10 @@ pub type Game {
   claim if @phase is :remodeling(_, drafts) {
     every seat, draft in drafts { draft.before == @players[seat].home }
   }
+  // A game ends after its last year, and until then there's always someone to move.
+  claim @years_played <= years_for(@players.size)
+    and (@phase is :over) == (@years_played == years_for(@players.size))
+  claim if @phase is :remodeling(_, _) { @is_done.has(false) }
   // No move changes the tax once it's levied, and only the end of a year changes a house or a
   // score.
   claim every method { is_same_year(old self, self) or is_settled(old self, self) }
@@ -50,7 +54,18 @@ pub fn Game.new(names: [Text], seed: u64) -> Game {
 pub fn Game.year(self) -> Int { first_year + @years_played }
 
 // Everyone is the assessor equally often.
-pub fn Game.length(self) -> Int { min_years.round_up(@players.size) }
+fn years_for(players: Size) -> Int {
+  require players > 0
+
+  min_years.round_up(players)
+}
+
+pub fn Game.length(self) -> Int { years_for(@players.size) }
+
+// How many turns have ended. A year has two: one to levy the tax, and one to remodel.
+pub spec fn turns_taken(game: Game) -> Int {
+  2 * game.years_played + if game.phase is :remodeling(_, _) { 1 } else { 0 }
+}
 
 pub fn Game.assessor(self) -> Int { @years_played % @players.size }
 
@@ -62,6 +77,17 @@ pub fn Game.is_waiting_for(self, seat: Int) -> Bool {
     :remodeling(_, _) => not @is_done[seat]
     :over => false
   }
+}
+
+// Someone whose move the game needs, if it isn't over.
+pub spec fn next_to_move(game: Game) -> Int {
+  if game.phase is :assessing(_) { game.assessor() } else { game.is_done.find(false) else 0 }
+}
+
+pub proof fn game_can_go_on(game: Game) {
+  claim game.is_over()
+    or (0 <= next_to_move(game) < game.players.size and game.is_waiting_for(next_to_move(game)))
+  claim turns_taken(game) <= 2 * game.length()
 }
 
 // Whether the tax has each card of the hand that was named by its number, and no other card.
@@ -148,8 +174,7 @@ pub fn Game.finish(edit self, seat: Int) fails Refusal {
   }
 
   @check_can_remodel(seat)
-  @is_done[seat] = true
-  if @is_done.all(is_done => is_done) { @end_year() }
+  if @is_done.count(is_done => not is_done) == 1 { @end_year() } else { @is_done[seat] = true }
 }
 
 // Whether one year has ended, and has been charged to the players by the tax that was levied.

@@ -4,7 +4,7 @@ import codec
 import sha256
 import ./briefing { Question }
 import ./deal
-import ./game { Game, is_private_to, unfinished_draft }
+import ./game { Game, is_private_to, turns_taken, unfinished_draft, game_can_go_on }
 import ./house { Job }
 import ./refusal { Refusal }
 
@@ -39,8 +39,32 @@ pub type Town {
     @seats.size == game.players.size
       and every index, seat in @seats { seat.name == game.players[index].name }
   }
+  // Nothing that a player does can stall a game.
+  claim every pub method { keeps_time(old self, self) }
+  claim every pub method {
+    @deadline == old @deadline or is_one_turn_away(@deadline, @turn_time)
+  }
+
+spec fn is_one_turn_away(deadline: MonotonicTime, turn_time: Duration) -> Bool {
+  any Clock.monotonic() returned now { deadline == now + turn_time }
+}
+
+// Whether a turn that's still going on has the deadline that it had, and no turn is played again.
+spec fn keeps_time(before: Town, after: Town) -> Bool {
+  after.turn_time == before.turn_time
+    and (is_stuck(before) or not is_stuck(after))
+    and if before.game is some(was) and after.game is some(now) {
+      turns_taken(now) > turns_taken(was)
+        or (turns_taken(now) == turns_taken(was) and after.deadline == before.deadline)
+    }
+}
+
+// A finished game waits for nobody, so a town that kept one would never move on.
+spec fn is_stuck(town: Town) -> Bool { town.game is some(game) and game.is_over() }
 
 pub fn Town.new(name: Str, turn_time: Duration) -> Town {
+  claim result.game is none and result.turn_time == turn_time
+
   Town { name, turn_time, deadline: Clock.monotonic() }
 }
 
@@ -198,7 +222,10 @@ fn Town.situation(self, seat: Int) -> Text {
 
 // Returns a player whom the game has waited for long enough.
 fn Town.overdue_seat(self, now: MonotonicTime) -> Int? {
+  claim if @game is some(game) and not game.is_over() and now >= @deadline { result is not none }
+
   game = try @game
+  proof game_can_go_on(game)
   for index, seat in @seats {
     if game.is_waiting_for(index) and (now >= @deadline or seat.is_abandoned(now)) { return index }
   }
@@ -211,12 +238,26 @@ fn Town.needs_reminder(self, now: MonotonicTime) -> Bool {
 }
 
 pub fn Town.needs_tick(self, now: MonotonicTime) -> Bool {
+  claim if @game is not none and not is_stuck(self) and now >= @deadline { result }
+
   @is_deserted(now) or @needs_reminder(now) or @overdue_seat(now) is not none
 }
 
 // Does whatever has fallen due. An overdue player's jobs so far are built.
 pub fn Town.tick(edit self, now: MonotonicTime) {
+  // A turn whose deadline has passed is ended.
+  claim if old @game is some(was)
+      and not was.is_over()
+      and now >= old @deadline
+      and @game is some(game) {
+    turns_taken(game) > turns_taken(was)
+  }
+
   while @overdue_seat(now) is some(seat) {
+    invariant keeps_time(old self, self)
+    invariant @deadline == old @deadline or is_one_turn_away(@deadline, @turn_time)
+    invariant if old @game is none { @game is none }
+
     is_assessing = @game?.view(seat) is some(:assessing(_))
     @tell_all("The town can't wait any longer for {@seats[seat].name}.")
     @play(seat, if is_assessing { :levy(copy deal.default_cards) } else { :done }) catch _ {

@@ -273,6 +273,64 @@ test "a player who is cut off comes back to the same draft" with scenarios {
   })
 }
 
+type Ploy = rejoin | leave_and_rejoin | ask | order_and_undo | talk_nonsense
+
+test "a turn ends on time, whatever the player who holds it up does" with scenarios {
+  with_server(() => {
+    rejoin = start_game_with_key()
+    ploy = each(Ploy.all)
+    var ann = "ann"
+    for next_turn in ["ann's tax ==", "you are the assessor =="] {
+      began = checkpoint().at
+      for round in 0..4 {
+        wait(70s)
+        match ploy {
+          :rejoin | :leave_and_rejoin => {
+            if ploy is :leave_and_rejoin { close(ann) }
+            ann = "ann{began}-{round}"
+            expect send(ann, rejoin).contains("ann is back.")
+          }
+          :ask => _ = send(ann, "look\ntry 1 3 7\nbill")
+          :order_and_undo => _ = send(ann, "brick n1\nopen n1\nundo")
+          :talk_nonsense => _ = send(ann, "levy 1\nstart\ndance")
+        }
+      }
+
+      wait(Duration.from_ms(began + 298_000 - checkpoint().at))
+      expect not receive("bob").contains(next_turn)
+      wait(3s)
+      expect receive("bob").contains(next_turn)
+    }
+  })
+}
+
+test "a player who stops reading is dropped after a minute, and the game goes on" with scenarios {
+  with_server(() => {
+    start_game(["ann", "bob"])
+    _ = write_bytes("ann", "house\n".repeat(200), 0s)
+    expect send("bob", "scores").contains("daylight")
+    wait(175s)
+    expect receive("bob") == "ann has gone away.\n"
+    wait(10s)
+    expect receive("bob").contains("ann's tax ==")
+  })
+}
+
+test "every town keeps the time that `--turn-seconds` sets" with scenarios {
+  scenarios.run(main, settings: ["--listen", "127.0.0.1:8090", "--turn-seconds", "20"], () => {
+    for seat in 0..6 { _ = send("big{seat}", "join p{seat} york") }
+    for seat in 0..2 { _ = send("small{seat}", "join p{seat} bath") }
+    for name in ["big1", "small1"] {
+      expect send(name, "start").ends_with("This turn ends in 0:20.\n")
+    }
+
+    wait(18s)
+    expect receive("big1") == "" and receive("small1") == ""
+    wait(3s)
+    expect receive("big1").contains("p0's tax ==") and receive("small1").contains("p0's tax ==")
+  })
+}
+
 test "a key is long, new each time, and told only to its owner" with scenarios {
   with_server(() => {
     _ = send("bob", "join bob")

@@ -12,6 +12,29 @@ expect cards_of(sample_tax()) == """
     exemption  Windows that light only the dairy are exempt.
   """
 
+test "an exemption frees the windows that its words describe" {
+  (card, words, freed) = each(
+    (Exemption.room(:dairy), "Windows that light only the dairy are exempt.", "e1 exempt: dairy 0"),
+    (
+      Exemption.wall(:west),
+      "Windows wholly in the west wall are exempt.",
+      "w2+w3 exempt: west wall 0",
+    ),
+    (
+      Exemption.grand,
+      "Windows of three or more openings are exempt.",
+      "n3+n4+n5 exempt: three or more 0",
+    ),
+  )
+  levied = Tax { ..sample_tax(), exemptions: [card] }
+  bill = itemized(year_end.account(levied, Draft(house_with("n3+n4+n5 e1 s1 w2+w3"))))
+  expect wording(:exemption(card)) == words
+  expect bill.lines()
+      .filter(line => line.contains("exempt"))
+      .map(line => line.words().list().join(" "))
+    == [freed]
+}
+
 test "a bill has a line for each window, and then the totals" {
   var draft = Draft(house_with("n2 n3 n5+n6 s1 s3 w3"))
   draft.order([:merge(bay_called("n2")), :brick(bay_called("s1"))])
@@ -40,4 +63,36 @@ test "the best score comes first, and a tie is shared" {
     """
   expect verdict([ann, bob]) == "The tax is repealed, and bob wins!"
   expect verdict([ann, bob, cat]) == "The tax is repealed, and bob and cat share the win!"
+}
+
+fn neighbors() -> List<Player> {
+  [
+    Player { name: "ann", home: house_with("n1 n3 e3 s1 s3 s4 s5 w1 w3") },
+    Player { name: "bob", home: house_with("n1 n5 e3 e5 s1 s2 s3 s4 w1 w2 w4") },
+  ]
+}
+
+expect forecast(neighbors(), sample_tax()) == """
+    ann: 9 taxed windows at 5                                  45
+    bob: 10 taxed windows at 5                                 50
+  """
+
+test "the year's summary gives each player's own figures, the town's tax and the assessor's cut" {
+  var drafts = neighbors().map(each => Draft(each.home))
+  drafts[0].order([:merge(bay_called("s3")), :open(bay_called("e1"))])
+  past = PastYear {
+    year: 1697,
+    assessor: 1,
+    levied: sample_tax(),
+    end: year_end.settle(sample_tax(), drafts),
+  }
+
+  expect town_accounts(neighbors(), past) == """
+    ann: merge s3+s4, open e1.
+      Daylight 56 - tax 40 (8 taxed windows at 5) - builder 5 = 11.
+    bob: no work.
+      Daylight 62 - tax 50 (10 taxed windows at 5) - builder 0 = 12.
+    The town paid 90 in tax, and its houses average 59 daylight.
+    As assessor, bob gets only 48%: 43.
+    """
 }

@@ -2,17 +2,12 @@
 import clock { FakeRandom }
 import tasks
 import server/scenarios { checkpoint, close, send_sigterm, wait, write_bytes }
+import ./audit { audit_game }
+import ./wire { receive, send, start_game }
 
 fn with_server(scenario: fn()) {
   scenarios.run(main, settings: ["--listen", "127.0.0.1:8090"], scenario)
 }
-
-// Sends a line on the named connection, which stays open, and returns what arrives.
-fn send(connection: Str, line: Str) -> Text {
-  write_bytes(connection, "{line}\n", 200ms).bytes().utf8_lossy()
-}
-
-fn receive(connection: Str) -> Text { write_bytes(connection, "", 200ms).bytes().utf8_lossy() }
 
 test "players in a town see each other come and go, and other towns don't" with scenarios {
   with_server(() => {
@@ -80,13 +75,6 @@ test "a shutdown doesn't wait for an idle player" with scenarios {
   })
 }
 
-// Seats the players in this order, starts a game, and reads all that they've been sent.
-fn start_game(names: [Str]) {
-  for name in names { _ = send(name, "join {name}") }
-  _ = send(names[0], "start")
-  for name in names { _ = receive(name) }
-}
-
 test "two players play six years, and then can play again" with scenarios {
   with_server(() => {
     start_game(["ann", "bob"])
@@ -103,6 +91,21 @@ test "two players play six years, and then can play again" with scenarios {
     expect receive("ann").contains("The tax is repealed")
     expect send("ann", "start").contains("== 1696, year 1 of 6")
   })
+}
+
+test "every printed figure is what a player would work out from the cards and plans"
+    with scenarios {
+  var played = Set<Text>()
+  for seed, (players, years) in [(2, 6), (3, 6), (4, 8), (5, 5), (6, 6)] {
+    with Random = FakeRandom { seed: u64(seed + 1) } {
+      with_server(() => {
+        names: [Str; 6] = ["ann", "bob", "cat", "dan", "eve", "fay"]
+        played.extend(audit_game(names[..players], years, seed))
+      })
+    }
+  }
+
+  expect played.size == 5 + 12 + 8  // Every counting card, bracket and exemption came up.
 }
 
 test "a game needs a town, company and a start" with scenarios {

@@ -9,6 +9,7 @@ pub type Percent = Int where 0 <= it <= 100
 pub fn share(average_daylight: Size) -> Percent {
   claim (result == 50) == (average_daylight >= 60)
   claim (result == 0) == (average_daylight <= 35)
+  claim if 35 < average_daylight < 60 { result == 50 - 2 * (60 - average_daylight) }
 
   shortfall = max(bright_town - average_daylight, 0)
   max(full_share - shortfall * share_lost_per_point, 0)

@@ -48,11 +48,6 @@ pub fn Draft.cost(self) -> Int { @jobs.sum(job => price(job)) }
 fn remodeled(take home: House, jobs: [Job]) -> House fails Refusal {
   claim if succeeds { result == after_jobs(old home, jobs) }
 
-  for done, job in jobs {
-    invariant home == after_jobs(old home, jobs[..done])
-
-    home.remodel(job)
-  }
-
+  for job in jobs { home.remodel(job) }
   home
 }

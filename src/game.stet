@@ -84,6 +84,7 @@ pub spec fn next_to_move(game: Game) -> Int {
   if game.phase is :assessing(_) { game.assessor() } else { game.is_done.find(false) else 0 }
 }
 
+// A game that isn't over is waiting for one of its players, and has only so many turns.
 pub proof fn game_can_go_on(game: Game) {
   claim game.is_over()
     or (0 <= next_to_move(game) < game.players.size and game.is_waiting_for(next_to_move(game)))

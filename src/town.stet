@@ -39,12 +39,13 @@ pub type Town {
     @seats.size == game.players.size
       and every index, seat in @seats { seat.name == game.players[index].name }
   }
-  // Nothing that a player does can stall a game.
+  // Nothing that a player does puts off the end of a turn. `tick` then ends it.
   claim every pub method { keeps_time(old self, self) }
   claim every pub method {
     @deadline == old @deadline or is_one_turn_away(@deadline, @turn_time)
   }
 
+// Whether the deadline is one turn's time after the clock was read in this call.
 spec fn is_one_turn_away(deadline: MonotonicTime, turn_time: Duration) -> Bool {
   any Clock.monotonic() returned now { deadline == now + turn_time }
 }
@@ -255,8 +256,6 @@ pub fn Town.tick(edit self, now: MonotonicTime) {
 
   while @overdue_seat(now) is some(seat) {
     invariant keeps_time(old self, self)
-    invariant @deadline == old @deadline or is_one_turn_away(@deadline, @turn_time)
-    invariant if old @game is none { @game is none }
 
     is_assessing = @game?.view(seat) is some(:assessing(_))
     @tell_all("The town can't wait any longer for {@seats[seat].name}.")

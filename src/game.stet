@@ -129,12 +129,14 @@ pub fn Game.proposed_tax(self, seat: Int, numbers: [Int]) -> Tax fails Refusal {
 }
 
 pub fn Game.levy(edit self, seat: Int, numbers: [Int]) fails Refusal {
-  // Only the assessor levies, and the tax is just the cards that they named.
+  // Only the assessor levies, and the tax is just the cards that they named. Everyone
+  // starts the year with no jobs.
   claim if succeeds {
     seat == (old self).assessor()
       and old @phase is :assessing(hand)
-      and @phase is :remodeling(levied, _)
+      and @phase is :remodeling(levied, drafts)
       and is_named_tax(levied, hand, numbers)
+      and every draft in drafts { draft.jobs.is_empty() }
   }
 
   @phase = :remodeling(@proposed_tax(seat, numbers), @players.map(player => Draft(player.home)))
@@ -148,6 +150,11 @@ fn Game.check_can_remodel(self, seat: Int) fails Refusal {
 
 pub fn Game.order(edit self, seat: Int, jobs: [Job]) fails Refusal {
   claim is_private_to(seat, old self, self)
+  claim if succeeds {
+    unfinished_draft(old self, seat) is some(was)
+      and unfinished_draft(self, seat) is some(now)
+      and now.jobs == was.jobs + jobs
+  }
 
   @check_can_remodel(seat)
   if edit @phase is :remodeling(_, drafts) { drafts[seat].order(jobs) }
@@ -155,6 +162,11 @@ pub fn Game.order(edit self, seat: Int, jobs: [Job]) fails Refusal {
 
 pub fn Game.undo(edit self, seat: Int) fails Refusal {
   claim is_private_to(seat, old self, self)
+  claim if succeeds {
+    unfinished_draft(old self, seat) is some(was)
+      and unfinished_draft(self, seat) is some(now)
+      and now.jobs == was.jobs[..was.jobs.size - 1]
+  }
 
   @check_can_remodel(seat)
   if edit @phase is :remodeling(_, drafts) { drafts[seat].undo() }

@@ -34,6 +34,7 @@
 - After a game, those who are still connected can `start` another.
 - A name or a town is up to 12 ASCII letters and digits. Case is ignored everywhere.
 - A mistyped command gets a line that begins with `!`, and the connection stays open.
-- A connection is closed for a line over 256 bytes, for falling 64 KB behind in reading, or for ten
-  minutes of silence before joining or partway through a line.
+- A connection is closed for a line over 256 bytes, for falling 64 KB behind in reading, for leaving
+  a reply stuck unread for a minute, or for ten minutes of silence before joining or partway through
+  a line.
 - The server holds 10,000 towns. When it's full, towns with nobody connected are closed at once.

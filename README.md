@@ -54,21 +54,32 @@ five minutes, which `--turn-seconds N` changes. Games are kept in memory, and en
 
 ## What's proved
 
-- A bill lists each opening exactly once. Its windows, exemptions, rate and total follow the cards.
-- When a year ends, every player is charged their builder's cost and the bill that the one levied
-  tax gives their house. Being the assessor changes only the pay.
-- A room with no open path to a window gets no daylight.
-- Bricking up an opening never brightens any room.
-- The assessor gets at most half of the tax, and never more of the same tax from a darker town.
-- Ordering or undoing a job leaves the other players' drafts, and all that's public in the game, as
-  they were.
+Each proof is about calls that return. Only the working out of a year's accounts is proved never to
+panic or loop forever. If a command or a tick does panic, its changes are dropped.
 
-## What's only tested
+| Proved | Where the proof stops |
+|-|-|
+| Only the assessor levies, and the tax has just the cards of the hand whose numbers they gave | Reading the numbers from the line, printing the hand, and accepting a valid choice are tested |
+| A bill lists each opening exactly once. Its windows, exemptions, rate and total follow the cards | The words on a card, the printed bill, and which room and wall a bay is in are tested |
+| When a year ends, every player is charged their builder's cost and the bill that the one levied tax gives their house. Being the assessor changes only the pay. Nothing else changes a house, a total or the levied tax | The price of each job, whose turn it is to assess, and adding the totals into a score are tested |
+| Your draft is your jobs carried out on your own house | Reading the jobs from the line, and accepting a valid order, are tested |
+| A room with no open path to a window gets no daylight, and bricking up an opening never brightens any room | How much light a room does get is tested against a plain version |
+| The assessor gets the share that's given above: at most half of the tax, and never more of the same tax from a darker town | The printed pay is tested |
+| Whatever you've ordered, the game gives another player the same answer or refusal to each question. A town addresses its reply to your question, order or undo to you alone, and they change nothing that others can see | That the town asks on behalf of the right player, what it announces to everyone, and delivery to the right connection are tested |
+| While you're remodeling, no other player's move changes your draft or ends your turn. Leaving and rejoining don't change the game, and `rejoin` takes only a seat whose key was given | That a key is random and told only to its owner is tested |
+| No move, departure or return puts off a turn's deadline, and a new deadline is one turn's time away. A tick after the deadline ends the turn, no turn is played twice, and a game has at most two for each year | That the server ticks each second, and that a tick returns, are tested. So are the reminder and the two minutes' absence |
 
-- How much light a room does get, against a plain version, and which room and wall a bay is in.
-- That the cards that you name are the ones levied, and that your draft is your jobs carried out.
-- The printed bills and plans, and that no reply shows another player's draft.
-- Dealing, turn order, deadlines, leaving and rejoining, including players who act at once.
+## How the rest is tested
+
+- **Printed words and numbers.** Games of two to six players, in which every card comes up, are
+  checked against a plain version that reads only the cards' words and the drawn plans. It works out
+  each forecast, bill, summary and score.
+- **Secrecy.** The same game is played with a draft and without, and all that the others are sent
+  until the year ends has to be the same: in one long session on the whole server, and in generated
+  ones on its state. How long a reply takes isn't compared.
+- **Stalling.** Turns end on time while a player rejoins, leaves, asks or orders again and again, and
+  a game goes on without one who is silent, gone or not reading.
+- Dealing, turn order, joining and rejoining, including players who act at once.
 - Fifty six-player games at once on the built server.
 
 ## The code
@@ -76,3 +87,6 @@ five minutes, which `--turn-seconds N` changes. Games are kept in memory, and en
 In src/, the rules are `house`, `daylight`, `counting`, `tax`, `pay`, `deal`, `draft`, `year_end`
 and `game`. The words are `command`, `help`, `drawing`, `report` and `briefing`. `town` seats the
 players and times their turns, `state` holds the towns and outboxes, and `talk` runs a connection.
+
+Each module's tests are beside it. `audit.tests` and `by_hand.tests` check what's printed, and
+`samples.tests` and `wire.tests` are helpers.

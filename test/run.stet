@@ -1,30 +1,11 @@
 // Plays many full games at once on the built server, over real sockets, and checks each printed
-// bill. The program's path is in PROGRAM, and a free port is in PORT.
-import exec
+// bill.
 import net
-import settings
 import tasks
-import unix
+import ./harness { Player, join, with_server }
 
 const towns = 50
 const players = 6
-
-unique type Player { socket: net.Conn, unread: Text = "" }
-
-fn Player.say(self, line: Str) { @socket.add("{line}\n".bytes) }
-
-// Returns what comes before the next `marker`, and skips the marker.
-fn Player.read_to(edit self, marker: Str) -> Text {
-  loop {
-    text = copy @unread
-    if text.cut_text(marker) is (before, some(after)) {
-      @unread = after
-      return before
-    }
-
-    @unread.add((@socket.next() else panic("no `{marker}` in: {text}")).utf8_lossy())
-  }
-}
 
 fn last_number(line: Str) -> Int {
   (line.words().last() else "").to_int() else panic("no amount in: {line}")
@@ -53,14 +34,7 @@ fn open_bay(edit player: Player, bay: Str) -> Bool {
 
 fn play_town(port: net.Port, town: Int) {
   var seats = List<Player>(), openings = List.filled(players, 12)
-  for seat in 0..players {
-    var player = Player { socket: net.connect("127.0.0.1", port) }
-    _ = player.read_to("THE WINDOW TAX")
-    player.say("join p{seat} town{town}")
-    _ = player.read_to("In town")
-    seats.push(player)
-  }
-
+  for seat in 0..players { seats.push(join(port, "p{seat}", "town{town}")) }
   seats[0].say("start")
   for turn in 0..players {
     _ = seats[turn].read_to("you are the assessor")
@@ -84,18 +58,5 @@ fn play_town(port: net.Port, town: Int) {
 }
 
 fn main() {
-  program = Env.get("PROGRAM") else panic("PROGRAM isn't set")
-  port = settings.port("PORT") else panic("PORT isn't set")
-  command = exec.any_program(program, ["--listen", "127.0.0.1:{port}"])
-  :started(server) = exec.start(command, exec.Start { output: :pipe, error: :inherit })
-    else panic("the server didn't start")
-  if Exec.stream(server, :output)?.next() is none { panic("the server didn't start") }
-
-  _ = tasks.map_index(towns, town => play_town(port, town))
-
-  // On Windows, :term is a kill.
-  stopped = exec.stop(server, :term, 10s)
-  if stopped is not :exited(0) and Process.system() is not :windows {
-    panic("the server didn't stop cleanly")
-  }
+  with_server([], port => tasks.each_index(towns, town => play_town(port, town)))
 }

@@ -1,0 +1,48 @@
+// Runs the built server for a script, and talks to it over real sockets. The program's path is in
+// PROGRAM, and a free port is in PORT.
+import exec
+import net
+import settings
+import unix
+
+pub unique type Player { pub socket: net.Conn, unread: Text = "" }
+
+pub fn join(port: net.Port, name: Str, town: Str) -> Player {
+  var player = Player { socket: net.connect("127.0.0.1", port) }
+  _ = player.read_to("THE WINDOW TAX")
+  player.say("join {name} {town}")
+  _ = player.read_to("In town")
+  player
+}
+
+pub fn Player.say(self, line: Str) { @socket.add("{line}\n".bytes) }
+
+// Returns what comes before the next `marker`, and skips the marker.
+pub fn Player.read_to(edit self, marker: Str) -> Text {
+  loop {
+    text = copy @unread
+    if text.cut_text(marker) is (before, some(after)) {
+      @unread = after
+      return before
+    }
+
+    @unread.add((@socket.next() else panic("no `{marker}` in: {text}")).utf8_lossy())
+  }
+}
+
+pub fn with_server<E>(flags: List<Text>, script: fn(net.Port) fails E) {
+  program = Env.get("PROGRAM") else panic("PROGRAM isn't set")
+  port = settings.port("PORT") else panic("PORT isn't set")
+  command = exec.any_program(program, flags + ["--listen", "127.0.0.1:{port}"])
+  :started(server) = exec.start(command, exec.Start { output: :pipe, error: :inherit })
+    else panic("the server didn't start")
+  if Exec.stream(server, :output)?.next() is none { panic("the server didn't start") }
+
+  script(port)
+
+  // On Windows, :term is a kill.
+  stopped = exec.stop(server, :term, 10s)
+  if stopped is not :exited(0) and Process.system() is not :windows {
+    panic("the server didn't stop cleanly")
+  }
+}

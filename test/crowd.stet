@@ -1,0 +1,56 @@
+// Times turns on the built server while it's crowded. A simulation can't show this, since work
+// takes no time there, and its tasks don't queue for the core as real ones do.
+import net
+import tasks
+import ./harness { Player, join, with_server }
+
+const turn_time = 5s
+
+// The server looks at its clock once a second. The rest is for a slow machine.
+const max_overrun = 4s
+
+const abandoned_games = 8000
+const busy_games = 200
+
+fn start_game(port: net.Port, town: Str) -> List<Player> {
+  var players: List<Player> = [join(port, "ann", town), join(port, "bob", town)]
+  players[0].say("start")
+  _ = players[0].read_to("This turn ends in")
+  players
+}
+
+// Asks questions as fast as the server answers them, until it's canceled.
+fn pester(player: Player) {
+  questions = "look\nhouse\n".repeat(100)
+  tasks.cancel_when(
+    () => {
+      while player.socket.next() is not none {}
+    } catch _ {},
+    () => {
+      loop { player.say(questions) }
+    } catch _ {},
+  )
+}
+
+fn check_turn(edit player: Player) {
+  began = Clock.monotonic()
+  _ = player.read_to("This turn ends in")
+  took = Clock.monotonic() - began
+  if took > turn_time + max_overrun { panic("a turn of {turn_time} lasted {took}") }
+}
+
+fn main() {
+  with_server(["--turn-seconds", "{turn_time.seconds()}"], port => {
+    tasks.each_index(abandoned_games, max_tasks: 50, game => _ = start_game(port, "left{game}"))
+    var busy = List<Player>()
+    for game in 0..busy_games { busy.append(start_game(port, "busy{game}")) }
+
+    tasks.cancel_when(
+      () => {
+        var players = start_game(port, "watched")
+        check_turn(edit players[0])
+      },
+      () => tasks.each_index(busy.size, index => pester(busy[index])),
+    )
+  })
+}

@@ -11,9 +11,14 @@ const max_overrun = 4s
 
 const abandoned_games = 8000
 const busy_games = 200
+const watched_games = 40
+
+fn found_town(port: net.Port, town: Str) -> List<Player> {
+  [join(port, "ann", town), join(port, "bob", town)]
+}
 
 fn start_game(port: net.Port, town: Str) -> List<Player> {
-  var players: List<Player> = [join(port, "ann", town), join(port, "bob", town)]
+  var players = found_town(port, town)
   players[0].say("start")
   _ = players[0].read_to("This turn ends in")
   players
@@ -32,24 +37,42 @@ fn pester(player: Player) {
   )
 }
 
-fn check_turn(edit player: Player) {
-  began = Clock.monotonic()
+// Starts a game in which nobody moves, and times a turn of each kind: to levy, and to remodel.
+fn check_turns(edit player: Player) {
+  asked = Clock.monotonic()
+  player.say("start")
   _ = player.read_to("This turn ends in")
-  took = Clock.monotonic() - began
-  if took > turn_time + max_overrun { panic("a turn of {turn_time} lasted {took}") }
+  for turn in 1..=2 {
+    began = Clock.monotonic()
+    _ = player.read_to("This turn ends in")
+    took = Clock.monotonic() - began
+    if took > turn_time + max_overrun { panic("a turn of {turn_time} lasted {took}") }
+
+    // `began` can be late, since it's when the news arrived, but `asked` can't.
+    if Clock.monotonic() - asked < turn_time * turn { panic("turn {turn} ended early") }
+  }
 }
 
 fn main() {
   with_server(["--turn-seconds", "{turn_time.seconds()}"], port => {
-    tasks.each_index(abandoned_games, max_tasks: 50, game => _ = start_game(port, "left{game}"))
+    // The watched towns are founded at intervals, so that they're spread among the others.
+    var watched = List<List<Player>>()
+    for batch in 0..watched_games {
+      tasks.each_index(abandoned_games / watched_games, max_tasks: 50, game => {
+        _ = start_game(port, "left{batch}x{game}")
+      })
+
+      watched.push(found_town(port, "watched{batch}"))
+    }
+
     var busy = List<Player>()
     for game in 0..busy_games { busy.append(start_game(port, "busy{game}")) }
 
     tasks.cancel_when(
-      () => {
-        var players = start_game(port, "watched")
-        check_turn(edit players[0])
-      },
+      () => tasks.each(edit watched, (_, players) => {
+        _ = tasks.sleep(1ms * Random.below(turn_time.ms()))
+        check_turns(edit players[0])
+      }),
       () => tasks.each_index(busy.size, index => pester(busy[index])),
     )
   })

@@ -6,6 +6,7 @@ import ./refusal { Refusal }
 import ./town { Action, ClientId, NoSuchSeat, Town }
 
 const max_outbox_size = 64 << 10  // A client that falls further behind than this is disconnected.
+const max_ticks_at_once = 1000    // Each has a task, which needs memory.
 const output_added = tasks.Notify.new()
 
 pub shared port Shared = SharedState<State>
@@ -108,13 +109,19 @@ pub fn keep_time() {
       Shared,
       state => state.towns.keys_where((_, town) => town.needs_tick(now)),
     )
-    for town in due {
-      tasks.isolated(
-        () => shared_state.change(Shared, (state, tx) => state.tick(edit tx, town))
-      ) catch why {
-        Log.line("a town's turn couldn't be ended: {why}")
-      }
-    }
+
+    // An isolated call waits its turn behind every busy connection. If these were made one after
+    // another, a crowded server's turns would run over by minutes.
+    tasks.each_index(due.size, max_tasks: max_ticks_at_once, index => tick_town(due[index]))
+  }
+}
+
+// A panic here holds up no other town.
+fn tick_town(town: Str) {
+  tasks.isolated(
+    () => shared_state.change(Shared, (state, tx) => state.tick(edit tx, town))
+  ) catch why {
+    Log.line("a town's turn couldn't be ended: {why}")
   }
 }
 

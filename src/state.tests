@@ -1,3 +1,4 @@
+import sim
 import ./house { Bay, Job }
 
 fn State.seat(edit self, edit tx: Tx, name: Str, town: Str) -> ClientId {
@@ -94,6 +95,23 @@ test "a town closes as soon as its game ends with everyone away" {
   }
 
   expect state.towns.is_empty()
+}
+
+test "a tick that panics changes nothing, and other towns' turns still end" {
+  var state = State { turn_time: 10s }, tx = Tx.for_test(), anns = List<ClientId>()
+  for town in ["bath", "york", "hull"] {
+    anns.push(state.seat(edit tx, "ann", town))
+    bob = state.seat(edit tx, "bob", town)
+    state.act(edit tx, bob, :start)
+    if town == "york" { state.clients.remove(bob) }  // Delivering his mail will panic.
+  }
+
+  sim.allow_panics(3)
+  with Shared = shared_state.new(state, State.visit_tables) {
+    _ = tasks.within(12s, keep_time)
+    heard = anns.map(ann => shared_state.change(Shared, (server, _) => server.take_outbox(ann)))
+    expect heard.map(outbox => outbox.text.contains("ann's tax ==")) == [true, false, true]
+  }
 }
 
 // A game of three, in which each player keeps to their own seat.

@@ -1,5 +1,6 @@
 // The turns of a game. Each year the assessor levies a tax, and then everyone remodels.
 import random { Rng }
+import ./daylight
 import ./deal
 import ./draft { Draft }
 import ./house { House, Job }
@@ -206,7 +207,7 @@ spec fn is_settled(before: Game, after: Game) -> Bool {
       now.name == was.name
         and now.home == drafts[seat].home
         and now.spent == was.spent + drafts[seat].cost() + levied.bill(now.home).total
-        and now.daylight == was.daylight + end.accounts[seat].daylight
+        and now.daylight == was.daylight + daylight.in_house(now.home)
         and now.earned == was.earned + if seat == before.assessor() { end.pay } else { 0 }
     }
 }

@@ -34,6 +34,13 @@ pub fn settle(levied: Tax, drafts: [Draft]) -> YearEnd {
   claim every seat, draft in drafts { result.accounts[seat] == account(levied, draft) }
   claim result.revenue == result.accounts.sum(each => each.bill.total)
   claim result.average_daylight == result.accounts.sum(each => each.daylight) / drafts.size
+
+  // The assessor's pay goes by the houses as they've been remodeled.
+  claim every seat, draft in drafts {
+    result.accounts[seat].daylight == daylight.in_house(draft.home)
+      and result.accounts[seat].bill == levied.bill(draft.home)
+  }
+
   claim result.pay == pay.amount(result.revenue, result.average_daylight)
 
   accounts = drafts.map(draft => account(levied, draft))

@@ -1,5 +1,5 @@
 // The jobs that a player has ordered this year, which nobody else sees until the year ends.
-import ./house { House, Job, after_job, price }
+import ./house { House, Job, after_job, can_do, price }
 import ./refusal { Refusal }
 
 pub const max_jobs = 5
@@ -12,10 +12,18 @@ pub type Draft {
   claim @jobs.size <= max_jobs
   // The house that's taxed is what the jobs that are paid for make of the one at the year's start.
   claim @home == after_jobs(@before, @jobs)
+  // Nobody pays for a job that does nothing.
+  claim can_do_all(@before, @jobs)
 
 spec fn after_jobs(home: House, jobs: [Job]) -> House {
   last = jobs.last() else return home
   after_job(after_jobs(home, jobs[..jobs.size - 1]), last)
+}
+
+spec fn can_do_all(home: House, jobs: [Job]) -> Bool {
+  last = jobs.last() else return true
+  earlier = jobs[..jobs.size - 1]
+  can_do_all(home, earlier) and can_do(after_jobs(home, earlier), last)
 }
 
 pub fn Draft.new(home: House) -> Draft { Draft { before: home, jobs: [], home } }
@@ -46,7 +54,9 @@ pub fn Draft.undo(edit self) fails Refusal {
 pub fn Draft.cost(self) -> Int { @jobs.sum(job => price(job)) }
 
 fn remodeled(take home: House, jobs: [Job]) -> House fails Refusal {
-  claim if succeeds { result == after_jobs(old home, jobs) }
+  claim if succeeds {
+    result == after_jobs(old home, jobs) and can_do_all(old home, jobs)
+  }
 
   for job in jobs { home.remodel(job) }
   home

@@ -67,6 +67,8 @@ pub fn House.new(take plan: Plan, is_open: [Bool; bay_count]) -> House {
 pub fn House.bricked(take self, bay: Bay) -> House {
   claim every each in 0..bay_count {
     result.is_open[each] == ((old @is_open)[each] and each != bay)
+      and result.is_merged_with_next[each]
+        == ((old @is_merged_with_next)[each] and each != bay and each + 1 != bay)
   }
 
   @is_open[bay] = false

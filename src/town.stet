@@ -44,6 +44,13 @@ pub type Town {
   claim every pub method {
     @deadline == old @deadline or is_one_turn_away(@deadline, @turn_time)
   }
+  // Every turn gets its full time, however long the last one took.
+  claim every pub method {
+    if @game is some(game)
+        and not (old @game is some(was) and turns_taken(was) == turns_taken(game)) {
+      is_one_turn_away(@deadline, @turn_time)
+    }
+  }
 
 // Whether the deadline is one turn's time after the clock was read in this call.
 spec fn is_one_turn_away(deadline: MonotonicTime, turn_time: Duration) -> Bool {
@@ -58,6 +65,19 @@ spec fn keeps_time(before: Town, after: Town) -> Bool {
       turns_taken(now) > turns_taken(was)
         or (turns_taken(now) == turns_taken(was) and after.deadline == before.deadline)
     }
+}
+
+// Whether each connected player who had yet to move still has, with the same hand or draft.
+spec fn keeps_waiting(before: Town, after: Town) -> Bool {
+  every index, seat in before.seats {
+    if seat.presence is :here(_) and before.game is some(was) and was.is_waiting_for(index) {
+      after.seats == before.seats
+        and after.game is some(now)
+        and turns_taken(now) == turns_taken(was)
+        and now.is_waiting_for(index)
+        and now.view(index) == was.view(index)
+    }
+  }
 }
 
 // A finished game waits for nobody, so a town that kept one would never move on.
@@ -254,8 +274,12 @@ pub fn Town.tick(edit self, now: MonotonicTime) {
     turns_taken(game) > turns_taken(was)
   }
 
+  // Until then, a player who is connected keeps their turn and their draft.
+  claim if now < old @deadline { keeps_waiting(old self, self) }
+
   while @overdue_seat(now) is some(seat) {
     invariant keeps_time(old self, self)
+    invariant if now < old @deadline { keeps_waiting(old self, self) }
 
     is_assessing = @game?.view(seat) is some(:assessing(_))
     @tell_all("The town can't wait any longer for {@seats[seat].name}.")

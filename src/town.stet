@@ -162,6 +162,11 @@ pub fn Town.act(edit self, client: ClientId, action: Action) fails Refusal {
     }
   }
 
+  // Only the assessor's own connection can levy the tax.
+  claim if succeeds and action is :play(:levy(_)) {
+    old @game is some(was) and (old @seats)[was.assessor()].presence == :here(client)
+  }
+
   seat = @seat_of(client)
   match action {
     :start => @start()

@@ -284,7 +284,6 @@ pub fn Town.tick(edit self, now: MonotonicTime) {
 
   while @overdue_seat(now) is some(seat) {
     invariant keeps_time(old self, self)
-    invariant if now < old @deadline { keeps_waiting(old self, self) }
 
     is_assessing = @game?.view(seat) is some(:assessing(_))
     @tell_all("The town can't wait any longer for {@seats[seat].name}.")

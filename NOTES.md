@@ -7,6 +7,17 @@
 - **How do daylight and money compare?** The spec gives no rate. One point of daylight for one year
   is worth one shilling, and nobody can run out of money.
 - **Should a game outlive the server?** The spec doesn't ask for it, so games are kept in memory.
+- **Whose game gives way when the server is full?** Every game with nobody connected is closed. One
+  visitor can fill the server in 15 seconds, and so end a game whose players were all just cut off.
+  Refusing new towns instead would let that visitor shut everyone out. A limit for each address
+  would stop both, but would also limit a school or an office.
+- **Should a town be private?** Anyone who knows its name can join it, start the game before your
+  friends arrive, or sit in its six seats for good. The alternative is a host, or a password.
+- **Should a game's result be kept?** It's sent once. Afterward `scores` and `bill` are refused, and
+  a player who was cut off at the end can't rejoin to learn who won.
+- **Should a command say which year it's for?** It applies to the turn in which it arrives. If the
+  next assessor is away, their tax is levied at once, so a `done` that's a second late gives up the
+  next year's remodeling. The alternative is to let `undo` take back a `done`.
 
 ## Rules that must always hold
 
@@ -16,7 +27,7 @@
 4. Bricking up a window never brightens a room.
 5. The assessor never gets more than half of the tax, and a darker town never pays a larger share.
 6. Nobody sees or changes my remodeling before the year ends.
-7. Nobody can stall a game by going silent or leaving.
+7. Nobody can stall a game by going silent or leaving, and turns end on time on a crowded server.
 
 ## Other rules
 

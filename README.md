@@ -55,19 +55,20 @@ five minutes, which `--turn-seconds N` changes. Games are kept in memory, and en
 ## What's proved
 
 Each proof is about calls that return. Only the working out of a year's accounts is proved never to
-panic or loop forever. If a command or a tick does panic, its changes are dropped.
+panic or loop forever. A tick is the server's look at a town's clock, once a second. If a command or
+a tick does panic, its changes are dropped, so a tick that kept panicking would stall its one town.
 
 | Proved | Where the proof stops |
 |-|-|
 | Only the assessor levies, and the tax has just the cards of the hand whose numbers they gave | Reading the numbers from the line, printing the hand, and accepting a valid choice are tested |
 | A bill lists each opening exactly once. Its windows, exemptions, rate and total follow the cards | The words on a card, the printed bill, and which room and wall a bay is in are tested |
-| When a year ends, every player is charged their builder's cost and the bill that the one levied tax gives their house. Being the assessor changes only the pay. Nothing else changes a house, a total or the levied tax | The price of each job, whose turn it is to assess, and adding the totals into a score are tested |
-| Your draft is your jobs carried out on your own house | Reading the jobs from the line, and accepting a valid order, are tested |
-| A room with no open path to a window gets no daylight, and bricking up an opening never brightens any room | How much light a room does get is tested against a plain version |
+| When a year ends, every player is charged their builder's cost and the bill that the one levied tax gives their remodeled house, and is credited that house's daylight. Being the assessor changes only the pay. Nothing else changes a house, a total or the levied tax | The price of each job, whose turn it is to assess, and adding the totals into a score are tested |
+| Your draft is your jobs carried out on your own house. Each was possible, and bricking up splits no other window | Reading the jobs from the line, and accepting a valid order, are tested |
+| A room with no open path to a window gets no daylight, and bricking up an opening never brightens any room | How much light a room does get, and adding up a house's rooms, are tested |
 | The assessor gets the share that's given above: at most half of the tax, and never more of the same tax from a darker town | The printed pay is tested |
 | Whatever you've ordered, the game gives another player the same answer or refusal to each question. A town addresses its reply to your question, order or undo to you alone, and they change nothing that others can see | That the town asks on behalf of the right player, what it announces to everyone, and delivery to the right connection are tested |
 | While you're remodeling, no other player's move changes your draft or ends your turn. Leaving and rejoining don't change the game, and `rejoin` takes only a seat whose key was given | That a key is random and told only to its owner is tested |
-| No move, departure or return puts off a turn's deadline, and a new deadline is one turn's time away. A tick after the deadline ends the turn, no turn is played twice, and a game has at most two for each year | That the server ticks each second, and that a tick returns, are tested. So are the reminder and the two minutes' absence |
+| No move, departure or return puts off a turn's deadline, and each turn starts with its full time. A tick before the deadline leaves a connected player their turn, and one after it ends the turn. No turn is played twice, and a game has at most two for each year | That the server ticks each town on time, and that a tick returns, are tested. So are the reminder and the two minutes' absence |
 
 ## How the rest is tested
 
@@ -80,7 +81,8 @@ panic or loop forever. If a command or a tick does panic, its changes are droppe
 - **Stalling.** Turns end on time while a player rejoins, leaves, asks or orders again and again, and
   a game goes on without one who is silent, gone or not reading.
 - Dealing, turn order, joining and rejoining, including players who act at once.
-- Fifty six-player games at once on the built server.
+- **The built server.** Fifty six-player games are played at once. Turns end on time in forty towns,
+  among 8,000 abandoned games and 400 connections that never stop asking.
 
 ## The code
 
@@ -89,4 +91,4 @@ and `game`. The words are `command`, `help`, `drawing`, `report` and `briefing`.
 players and times their turns, `state` holds the towns and outboxes, and `talk` runs a connection.
 
 Each module's tests are beside it. `audit.tests` and `by_hand.tests` check what's printed, and
-`samples.tests` and `wire.tests` are helpers.
+`samples.tests` and `wire.tests` are helpers. The scripts in test/ run the built server.

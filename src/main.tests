@@ -3,7 +3,7 @@ import clock { FakeRandom }
 import tasks
 import server/scenarios { checkpoint, close, send_sigterm, wait, write_bytes }
 import ./audit { audit_game }
-import ./wire { receive, send, start_game }
+import ./wire { final_scores, last_bill, receive, send, start_game }
 
 fn with_server(scenario: fn()) {
   scenarios.run(main, settings: ["--listen", "127.0.0.1:8090"], scenario)
@@ -372,5 +372,90 @@ test "a stranger can read the commands and the rules" with scenarios {
   with_server(() => {
     expect send("ann", "help").ends_with("rules, help, quit\n")
     expect send("ann", "rules").contains("1 to brick up a bay, 3 to open one, and 2 to")
+  })
+}
+
+// Starts a game in bath, and returns the line that takes each player's seat back.
+fn start_in_bath(names: [Str]) -> List<Text> {
+  rejoins = names.map(name => rejoin_line(send(name, "join {name} bath")))
+  _ = send(names[0], "start")
+  rejoins
+}
+
+// Plays a game of two or three until everyone is remodeling in its last year.
+fn play_to_last_turn(names: [Str]) {
+  for turn in 0..6 {
+    expect send(names[turn % names.size], "levy 1 3 7").contains("year {turn + 1} of 6")
+    if turn < 5 {
+      for name in names { _ = send(name, "done") }
+    }
+  }
+}
+
+const no_seat = "! No seat has that key. Goodbye.\n"
+const not_started = "! The game hasn't started. Anyone can say `start`.\n"
+
+test "after a game, its players can look back at it, and a newcomer can't" with scenarios {
+  with_server(() => {
+    _ = start_in_bath(["ann", "bob"])
+    play_to_last_turn(["ann", "bob"])
+    _ = send("bob", "brick n1\nopen n1")
+    bobs_house = send("bob", "house").replace("Your house", "bob's house")
+    _ = send("bob", "done")
+    (ann_heard, bob_heard) = (send("ann", "done"), receive("bob"))
+
+    expect send("ann", "scores") == final_scores(ann_heard)
+    expect send("ann", "bill") == "Your bill for 1701:\n{last_bill(ann_heard)}"
+    expect send("ann", "house").starts_with("Your house, with 60 daylight:")
+    expect send("ann", each("done", "try 1 3 7")) == not_started
+    for (who, line) in [("bob", ""), ("bob", "quit"), ("new", "join bob bath")] {
+      expect not send(who, line).contains("! ")
+      _ = receive("ann")
+      expect send("ann", "bill bob") == "bob's bill for 1701:\n{last_bill(bob_heard)}"
+      expect send("ann", "house bob") == bobs_house
+    }
+
+    expect send("new", "scores\nbill\nhouse ann") == not_started.repeat(3)
+  })
+}
+
+test "a player who misses the end has ten minutes to learn who won" with scenarios {
+  with_server(() => {
+    rejoins = start_in_bath(["ann", "bob"])
+    play_to_last_turn(["ann", "bob"])
+    _ = send("bob", "done")
+    close("bob")
+    heard = send("ann", "done")
+    _ = send("ann", "quit")
+
+    wait(9m)
+    _ = receive("bob")
+    expect send("bob", rejoins[1]) == final_scores(heard)
+    expect send("bob", "look") == "! First say `join NAME`.\n"
+    if each(false, true) {
+      expect send("bob", "join bob bath").contains("In town: bob.")
+    }
+
+    wait(2m)
+    reply = write_bytes("late", "{rejoins[1]}\n", 1s)
+    expect reply.bytes().ends_with(no_seat) and reply.is_closed()
+  })
+}
+
+test "a key gives its own game's result while the next is played, and nobody is told"
+    with scenarios {
+  with_server(() => {
+    rejoins = start_in_bath(["ann", "bob", "cat"])
+    play_to_last_turn(["ann", "bob", "cat"])
+    for name in ["bob", "cat"] { _ = send(name, "done") }
+    close("bob")
+    heard = send("ann", "done")
+    _ = send("ann", "start")
+    for name in ["bob", "cat"] { _ = receive(name) }
+
+    expect send("bob", rejoins[1]) == final_scores(heard)
+    expect receive("ann") == "" and receive("cat") == ""
+    expect send("ann", "scores").words().list()[4..].join(" ") == "ann 0 0 0 0 cat 0 0 0 0"
+    expect send("eve", "rejoin bath {"0".repeat(32)}").ends_with(no_seat)
   })
 }

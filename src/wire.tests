@@ -14,3 +14,19 @@ pub fn start_game(names: [Str]) {
   _ = send(names[0], "start")
   for name in names { _ = receive(name) }
 }
+
+// Returns the last table of scores and the winner, from what a player heard as a game ended.
+pub fn final_scores(heard: Str) -> Text {
+  last_year = after(heard, "== The bills for 1701 ==\n")
+  rows = after(after(last_year, "As assessor"), "\n\n")
+  "{rows.cut_text("!\n").0}!\n"
+}
+
+// Returns the player's own bill, from the same.
+pub fn last_bill(heard: Str) -> Text {
+  "{after(heard, "== The bills for 1701 ==\n").cut_text("\n\n").0}\n"
+}
+
+fn after(text: Str, marker: Str) -> Text {
+  text.cut_text(marker).1 else panic("no `{marker}` in: {text}")
+}

@@ -1,5 +1,7 @@
 import sim
+import ./command
 import ./house { Bay, Job }
+import ./wire { final_scores, last_bill }
 
 fn State.seat(edit self, edit tx: Tx, name: Str, town: Str) -> ClientId {
   client = @connect()
@@ -200,5 +202,200 @@ test "bob and cat can't tell what ann has ordered, whatever anyone does" (
     heard = (idle.heard_by(1), idle.heard_by(2))
     if heard.1.contains("== The bills") { return }
     expect (busy.heard_by(1), busy.heard_by(2)) == heard
+  }
+}
+
+const no_seat = "no seat"
+
+// Runs a line as a connection does, and returns the refusal if it fails. That changes nothing.
+fn State.type_line(edit self, client: ClientId, line: Str) -> Text? {
+  var draft = copy self, tx = Tx.for_test()
+  match command.parse(line) {
+    some(:join(name, town)) => draft.join(edit tx, client, name, town)
+    some(:rejoin(town, key)) => draft.rejoin(edit tx, client, town, key)
+    some(:in_town(action)) => draft.act(edit tx, client, action)
+    else => panic("that line doesn't reach the state")
+  } catch failure {
+    return match failure {
+      Refusal(refusal) => "! {refusal.reason}\n"
+      NoSuchSeat(_) => no_seat
+    }
+  }
+
+  self = draft
+  none
+}
+
+// Returns the reply to a line, after anything else that the client had yet to be sent.
+fn State.say(edit self, client: ClientId, line: Str) -> Text {
+  refusal = @type_line(client, line) else ""
+  @take_outbox(client).text + refusal
+}
+
+fn key_in(welcome: Str) -> Text { welcome.cut('\n').0.last_bytes(32) }
+
+// Someone who has joined bath. If they join again, even under the same name, they're someone else.
+data Guest { name: Text, key: Text, presence: Whereabouts, last_bill: Text? = none }
+type Whereabouts = connected(ClientId) | away(since: MonotonicTime) | seatless
+
+// What the players were told when a game ended.
+data Told { keys: List<Text>, scores: Text, at: MonotonicTime }
+
+// A town, and beside it what its guests know from what they've done and heard. No turn runs out.
+type Club {
+  state: State = State { turn_time: 1000h },
+  guests: List<Guest> = [],
+  is_playing: Bool = false,
+  latest: Told? = none,
+}
+
+type Event = join(Who) | leave(u8) | rejoin(u8) | start | play_out | wait(Minutes)
+type Minutes = Int where 1 <= it <= 11
+type Events = List<Event> where it.size <= 12
+
+fn Club.connected(self) -> List<ClientId> {
+  @guests.filter_map(guest => if guest.presence is :connected(client) { client } else { none })
+}
+
+fn Club.join(edit self, name: Str) {
+  client = @state.connect()
+  welcome = @state.say(client, "join {name} bath")
+  is_taken = @guests.any(guest => guest.name == name and guest.presence is not :seatless)
+  expect welcome.starts_with("! ") == (@is_playing or is_taken)
+  if not welcome.starts_with("! ") {
+    @guests.push(Guest { name, key: key_in(welcome), presence: :connected(client) })
+  }
+}
+
+fn Club.wait(edit self, time: Duration) {
+  var tx = Tx.for_test()
+  _ = tasks.sleep(time)
+  now = Clock.monotonic()
+  if @state.towns.any((_, town) => town.needs_tick(now)) { @state.tick(edit tx, "bath") }
+  expect not @state.towns.any((_, town) => town.needs_tick(now))
+
+  if @connected().is_empty()
+      and not @guests.any(guest => guest.presence is :away(since) and now - since < 2m) {
+    @is_playing = false
+    for edit guest in @guests { guest.presence = :seatless }
+  }
+}
+
+// Those who are connected play to the end, once the game has stopped waiting for the others.
+fn Club.play_out(edit self) {
+  if not @is_playing or @connected().is_empty() { return }
+  @wait(2m)
+  var scores: Text? = none
+  while scores is none {
+    for line in ["levy 1 3 7", "done"] {
+      for client in @connected() { _ = @state.type_line(client, line) }
+      @wait(0s)
+    }
+
+    for edit guest in @guests {
+      :connected(client) = guest.presence else continue
+      heard = @state.take_outbox(client).text
+      if heard.contains("The tax is repealed") {
+        (scores, guest.last_bill) = (final_scores(heard), last_bill(heard))
+      }
+    }
+  }
+
+  keys = @guests.filter(guest => guest.presence is not :seatless).map(guest => copy guest.key)
+  @latest = Told { keys, scores: scores else panic("no scores"), at: Clock.monotonic() }
+  @is_playing = false
+  for edit guest in @guests {
+    if guest.presence is :away(_) { (guest.presence, guest.last_bill) = (:seatless, none) }
+  }
+}
+
+fn Club.undergo(edit self, event: Event) {
+  var tx = Tx.for_test()
+  match event {
+    :join(who) => @join("p{who}")
+    :leave(pick) => {
+      edit guest = @guests[Int(pick) % @guests.size]
+      :connected(client) = guest.presence else return
+      @state.disconnect(edit tx, client)
+      guest.presence = if @is_playing { :away(Clock.monotonic()) } else { :seatless }
+    }
+    :rejoin(pick) => {
+      edit guest = @guests[Int(pick) % @guests.size]
+      client = @state.connect()
+      _ = @state.say(client, "rejoin bath {guest.key}")
+      if guest.presence is not :seatless { guest.presence = :connected(client) }
+    }
+    :start => if @connected().size >= 2 {
+      _ = @state.type_line(@connected()[0], "start")
+      @is_playing = true
+    }
+    :play_out => @play_out()
+    :wait(minutes) => @wait(1m * minutes)
+  }
+
+  for client in @connected() { _ = @state.take_outbox(client) }
+}
+
+fn Club.played_latest(self, guest: Guest) -> Bool {
+  @latest is some(told) and told.keys.has(guest.key)
+}
+
+fn Club.check_key(self, guest: Guest) {
+  var state = copy @state
+  stranger = state.connect()
+  reply = state.say(stranger, "rejoin bath {guest.key}")
+  if guest.presence is not :seatless {
+    expect reply.starts_with("{guest.name} is back.\n")
+    return
+  }
+
+  if @played_latest(guest) and @latest is some(told) and Clock.monotonic() - told.at < 10m {
+    expect reply == told.scores
+  } else {
+    expect reply == no_seat
+  }
+
+  expect state.say(stranger, "scores") == "! First say `join NAME`.\n"
+  expect @connected().all(client => not state.has_output(client))
+}
+
+fn Club.check_questions(self, guest: Guest) {
+  :connected(client) = guest.presence else return
+  var state = copy @state
+  if @is_playing {
+    expect not state.say(client, "scores").contains("repealed")
+  } else if @played_latest(guest) {
+    expect state.say(client, "scores") == @latest?.scores
+    expect state.say(client, "bill") == "Your bill for 1701:\n{guest.last_bill else ""}"
+    for other in @guests {
+      if other != guest and @played_latest(other) and other.last_bill is some(bill) {
+        expect state.say(client, "bill {other.name}") == "{other.name}'s bill for 1701:\n{bill}"
+      }
+    }
+  } else {
+    for line in ["scores", "bill", "house", "bill p0", "house p0"] {
+      expect state.say(client, line).starts_with("! The game hasn't started.")
+    }
+  }
+}
+
+test "whoever comes and goes, a result is what its players were told, and is shown just to them" (
+  before: Events,
+  between: Events,
+  after: Events,
+) {
+  var club = Club {}
+  opening: List<Event> = [:join(0), :join(1), :join(2), :start]
+  for event in opening + before + [:play_out] + between + [:start] + after + [:play_out] {
+    club.undergo(event)
+    for guest in club.guests {
+      club.check_key(guest)
+      club.check_questions(guest)
+    }
+
+    // A town is kept just for a seat or for a recent result.
+    expect club.state.towns.has("bath")
+      == (club.guests.any(guest => guest.presence is not :seatless)
+        or (club.latest is some(told) and Clock.monotonic() - told.at < 10m))
   }
 }

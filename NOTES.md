@@ -13,8 +13,9 @@
   would stop both, but would also limit a school or an office.
 - **Should a town be private?** Anyone who knows its name can join it, start the game before your
   friends arrive, or sit in its six seats for good. The alternative is a host, or a password.
-- **Should a game's result be kept?** It's sent once. Afterward `scores` and `bill` are refused, and
-  a player who was cut off at the end can't rejoin to learn who won.
+- **Does a game that everyone has left for two minutes have a result?** Only if it had reached its
+  last year, which is then finished. Otherwise it's dropped, and the town keeps its earlier result.
+  The alternative is to play out every such game, and name a winner of years that nobody played.
 - **Should a command say which year it's for?** It applies to the turn in which it arrives. If the
   next assessor is away, their tax is levied at once, so a `done` that's a second late gives up the
   next year's remodeling. The alternative is to let `undo` take back a `done`.
@@ -28,6 +29,8 @@
 5. The assessor never gets more than half of the tax, and a darker town never pays a larger share.
 6. Nobody sees or changes my remodeling before the year ends.
 7. Nobody can stall a game by going silent or leaving, and turns end on time on a crowded server.
+8. A finished game's result never changes, and is what its players were told when it ended.
+9. A key shows only its own game's result, and never takes another player's seat.
 
 ## Other rules
 
@@ -40,9 +43,14 @@
 - There's a reminder 30 seconds before a turn ends. Then an assessor who hasn't levied plays cards
   1, 3 and 7, and a player who isn't done has their jobs so far built.
 - A player who leaves a game keeps their seat until it ends, and goes on paying tax. After two
-  minutes the game stops waiting for them. A town that everyone has left for that long is closed.
+  minutes the game stops waiting for them. A town that everyone has left for that long is closed,
+  unless it holds a result that's less than ten minutes old.
 - Rejoining closes any connection that still holds the seat. A wrong key closes the connection.
-- After a game, those who are still connected can `start` another.
+- After a game, those who are still connected can `start` another. Until then they can ask about any
+  of its players, even one who has left. Someone who joined afterward can't, under any name.
+- A town keeps only its latest result, which holds no seat and no name. After ten minutes its keys
+  are wrong keys, except for players who still have a seat.
+- A player who is sent a result by `rejoin` stays connected, outside the town. Nobody else is told.
 - A name or a town is up to 12 ASCII letters and digits. Case is ignored everywhere.
 - A mistyped command gets a line that begins with `!`, and the connection stays open.
 - A connection is closed for a line over 256 bytes, for falling 64 KB behind in reading, for leaving

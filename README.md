@@ -7,7 +7,8 @@ everyone secretly remodels to keep the most daylight for the least money.
     tmp/main --listen 127.0.0.1:1696
 
 Each player connects with any line-by-line client, such as `nc 127.0.0.1 1696`. A turn lasts up to
-five minutes, which `--turn-seconds N` changes. Games are kept in memory, and end with the server.
+five minutes, which `--turn-seconds N` changes. Games and results are kept only in memory, and end
+with the server.
 
 ## Playing
 
@@ -51,6 +52,8 @@ five minutes, which `--turn-seconds N` changes. Games are kept in memory, and en
   average daylight is below 60.
 - **Your score** is each year's daylight, less what you spend, plus your pay. A game lasts five to
   eight years, so that everyone is the assessor equally often.
+- **After a game,** its players can still use `scores`, `bill` and `house` until the next `start`.
+  If you've lost your seat, `rejoin` gives you the final scores and the winner for ten minutes.
 
 ## What's proved
 
@@ -88,7 +91,8 @@ a tick does panic, its changes are dropped, so a tick that kept panicking would 
 
 In src/, the rules are `house`, `daylight`, `counting`, `tax`, `pay`, `deal`, `draft`, `year_end`
 and `game`. The words are `command`, `help`, `drawing`, `report` and `briefing`. `town` seats the
-players and times their turns, `state` holds the towns and outboxes, and `talk` runs a connection.
+players and times their turns, `outcome` is a finished game's result, `state` holds the towns and
+outboxes, and `talk` runs a connection.
 
 Each module's tests are beside it. `audit.tests` and `by_hand.tests` check what's printed, and
 `samples.tests` and `wire.tests` are helpers. The scripts in test/ run the built server.

@@ -16,13 +16,17 @@ pub fn answer(game: Game, seat: Int, question: Question) -> Text fails Refusal {
     :look => situation(game, seat)
     :house(name) => house_of(game, seat, owner_called(game, seat, name))
     :bill(name) => bill_of(game, seat, owner_called(game, seat, name))
-    :scores => report.scores(game.players)
+    :scores => if game.is_over() { final_scores(game) } else { report.scores(game.players) }
     :forecast(numbers) => {
       proposed = game.proposed_tax(seat, numbers)
       "{report.cards_of(proposed)}\nIf nobody remodeled, that would raise:\n"
         + report.forecast(game.players, proposed)
     }
   }
+}
+
+pub fn final_scores(game: Game) -> Text {
+  "{report.scores(game.players)}\n\n{report.verdict(game.players)}"
 }
 
 fn owner_called(game: Game, seat: Int, name: Text?) -> Int fails Refusal {

@@ -70,6 +70,8 @@ pub spec fn turns_taken(game: Game) -> Int {
 
 pub fn Game.assessor(self) -> Int { @years_played % @players.size }
 
+pub fn Game.is_last_year(self) -> Bool { @years_played + 1 == @length() }
+
 pub fn Game.is_over(self) -> Bool { @phase is :over }
 
 pub fn Game.is_waiting_for(self, seat: Int) -> Bool {

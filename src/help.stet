@@ -13,7 +13,7 @@ pub const greeting: Text = """
 
 pub const commands: Text = """
   join NAME [TOWN]   Move to a town. It's london unless you name another.
-  rejoin TOWN KEY    Take your seat back after being cut off.
+  rejoin TOWN KEY    Take your seat back after being cut off, or see who won.
   start              Start a game with everyone in town.
   look               See where the game stands.
   house [NAME]       See a house's plan and its daylight.

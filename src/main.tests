@@ -442,6 +442,37 @@ test "a player who misses the end has ten minutes to learn who won" with scenari
   })
 }
 
+test "someone who is shown a result is still a stranger, and is dropped if silent" with scenarios {
+  with_server(() => {
+    rejoins = start_in_bath(["ann", "bob"])
+    play_to_last_turn(["ann", "bob"])
+    for name in ["ann", "bob"] { _ = send(name, "done") }
+    close("bob")
+    expect send("bob", rejoins[1]).contains("The tax is repealed")
+    expect send("ann2", rejoins[0]).contains("ann is back.")
+    wait(11m)
+    expect receive("bob") == "You've been quiet for too long. Goodbye.\n"
+    expect send("ann2", "scores").contains("The tax is repealed")
+  })
+}
+
+test "a game that everyone leaves has a result only if it had reached its last year"
+    with scenarios {
+  with_server(() => {
+    rejoins = start_in_bath(["ann", "bob"])
+    is_last_year = each(false, true)
+    if is_last_year { play_to_last_turn(["ann", "bob"]) }
+    for name in ["ann", "bob"] { close(name) }
+    wait(125s)
+    reply = send("bob", rejoins[1])
+    expect if is_last_year {
+      reply.contains("The tax is repealed")
+    } else {
+      reply.ends_with(no_seat)
+    }
+  })
+}
+
 test "a key gives its own game's result while the next is played, and nobody is told"
     with scenarios {
   with_server(() => {
@@ -457,5 +488,9 @@ test "a key gives its own game's result while the next is played, and nobody is 
     expect receive("ann") == "" and receive("cat") == ""
     expect send("ann", "scores").words().list()[4..].join(" ") == "ann 0 0 0 0 cat 0 0 0 0"
     expect send("eve", "rejoin bath {"0".repeat(32)}").ends_with(no_seat)
+
+    for name in ["ann", "cat"] { close(name) }
+    wait(3m)
+    expect send("bob", rejoins[1]) == final_scores(heard)
   })
 }

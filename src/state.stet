@@ -48,7 +48,7 @@ pub fn State.disconnect(edit self, edit tx: Tx, client: ClientId) {
   if town is some(name) {
     @towns.at_to_edit(name).leave(client)
     @deliver_mail(edit tx, name)
-    if @towns.at(name).is_deserted(Clock.monotonic()) { @towns.remove(name) }
+    if @towns.at(name).can_close(Clock.monotonic()) { @towns.remove(name) }
   }
 
   @clients.remove(client)
@@ -74,10 +74,16 @@ pub fn State.join(edit self, edit tx: Tx, client: ClientId, name: Str, town: Str
   @deliver_mail(edit tx, town)
 }
 
-pub fn State.rejoin(edit self, edit tx: Tx, client: ClientId, town: Str, key: Str)
+// Returns whether the client now has a seat. A player who has lost theirs is just sent the result.
+pub fn State.rejoin(edit self, edit tx: Tx, client: ClientId, town: Str, key: Str) -> Bool
     fails Refusal | NoSuchSeat {
   @check_is_stranger(client)
   if not @towns.has(town) { fail NoSuchSeat {} }
+  if @towns.at(town).scores_for(key, Clock.monotonic()) is some(scores) {
+    @send(edit tx, client, scores)
+    return false
+  }
+
   if @towns.at_to_edit(town).rejoin(client, key) is some(displaced) {
     @clients.at_to_edit(displaced).town = none
     @send(edit tx, displaced, "You've rejoined from somewhere else. Goodbye.", is_last: true)
@@ -85,6 +91,7 @@ pub fn State.rejoin(edit self, edit tx: Tx, client: ClientId, town: Str, key: St
 
   @clients.at_to_edit(client).town = town
   @deliver_mail(edit tx, town)
+  true
 }
 
 pub fn State.act(edit self, edit tx: Tx, client: ClientId, action: Action) fails Refusal {
@@ -98,7 +105,7 @@ fn State.tick(edit self, edit tx: Tx, town: Str) {
   edit ticking = @towns.get_to_edit(town) else return  // Its last player may have just left.
   ticking.tick(now)
   @deliver_mail(edit tx, town)
-  if @towns.at(town).is_deserted(now) { @towns.remove(town) }
+  if @towns.at(town).can_close(now) { @towns.remove(town) }
 }
 
 // Ends overdue turns and closes deserted towns, until the server stops.

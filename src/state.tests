@@ -48,7 +48,7 @@ type Step =
   | wait_a_turn
 
 // Runs a change on a copy, which a refusal drops, as the server does.
-fn State.attempt(edit self, change: fn(edit State) fails Refusal | NoSuchSeat) {
+fn State.attempt(edit self, change: fn(edit State) fails Refusal) {
   var draft = copy self
   change(edit draft) catch _ { return }
   self = draft
@@ -70,7 +70,7 @@ test "no mix of moves, absences and delays breaks a town" (steps: List<(Who, Ste
         state.disconnect(edit tx, client)
         clients[who] = state.connect()
       }
-      :rejoin => state.attempt(draft => draft.rejoin(edit tx, client, "bath", keys[(who + 1) % 3]))
+      :rejoin => _ = state.type_line(client, "rejoin bath {keys[(who + 1) % 3]}")
       :wait_a_minute => _ = tasks.sleep(1m)
       :wait_a_turn => _ = tasks.sleep(5m)
     }
@@ -82,13 +82,17 @@ test "no mix of moves, absences and delays breaks a town" (steps: List<(Who, Ste
   for client in clients { state.disconnect(edit tx, client) }
   _ = tasks.sleep(2m)
   state.tick(edit tx, "bath")
+  expect state.towns.get("bath")?.can_close(Clock.monotonic() + 10m) else true
+  _ = tasks.sleep(10m)
+  state.tick(edit tx, "bath")
   expect state.towns.is_empty() and state.clients.is_empty()
 }
 
-test "a town closes as soon as its game ends with everyone away" {
+test "a town whose game ends with everyone away keeps just its result, for ten minutes" {
   var state = State { turn_time: 1s }, tx = Tx.for_test()
   clients = ["ann", "bob"].map(name => state.seat(edit tx, name, "bath"))
   state.act(edit tx, clients[0], :start)
+  key = key_in(state.take_outbox(clients[0]).text)
   for client in clients { state.disconnect(edit tx, client) }
   for _ in 0..12 {
     expect state.towns.has("bath")
@@ -96,6 +100,12 @@ test "a town closes as soon as its game ends with everyone away" {
     state.tick(edit tx, "bath")
   }
 
+  _ = tasks.sleep(599s)
+  expect not state.towns.at("bath").needs_tick(Clock.monotonic())
+  expect state.say(state.connect(), "rejoin bath {key}").contains("The tax is repealed")
+  _ = tasks.sleep(1s)
+  expect state.say(state.connect(), "rejoin bath {key}") == no_seat
+  state.tick(edit tx, "bath")
   expect state.towns.is_empty()
 }
 
@@ -161,7 +171,7 @@ fn Trio.perform(edit self, who: Who, deed: Deed) -> Text? {
       @state.disconnect(edit tx, @clients[who])
       @clients[who] = @state.connect()
       if deed is :rejoin {
-        @state.rejoin(edit tx, @clients[who], "bath", @keys[who]) catch _ { return "no seat" }
+        _ = @state.rejoin(edit tx, @clients[who], "bath", @keys[who]) catch _ { return "no seat" }
       }
 
       return none
@@ -212,7 +222,7 @@ fn State.type_line(edit self, client: ClientId, line: Str) -> Text? {
   var draft = copy self, tx = Tx.for_test()
   match command.parse(line) {
     some(:join(name, town)) => draft.join(edit tx, client, name, town)
-    some(:rejoin(town, key)) => draft.rejoin(edit tx, client, town, key)
+    some(:rejoin(town, key)) => _ = draft.rejoin(edit tx, client, town, key)
     some(:in_town(action)) => draft.act(edit tx, client, action)
     else => panic("that line doesn't reach the state")
   } catch failure {

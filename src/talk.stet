@@ -62,7 +62,7 @@ fn run_line(edit connection: listener.Connection, client: ClientId, line: [u8]) 
       connection.idle_timeout = forever  // A player may only listen. Keepalive drops a dead one.
     }
     :rejoin(town, key) => {
-      shared_state.change(
+      is_seated = shared_state.change(
         Shared,
         (server, tx) => server.rejoin(edit tx, client, town, key),
       ) catch NoSuchSeat(_) {
@@ -70,7 +70,7 @@ fn run_line(edit connection: listener.Connection, client: ClientId, line: [u8]) 
         return false
       }
 
-      connection.idle_timeout = forever
+      if is_seated { connection.idle_timeout = forever }
     }
     :help => connection.send(help.commands)
     :rules => connection.send(help.rules)

@@ -6,6 +6,7 @@ import ./briefing { Question }
 import ./deal
 import ./game { Game, is_private_to, turns_taken, unfinished_draft, game_can_go_on }
 import ./house { Job }
+import ./outcome { Outcome }
 import ./refusal { Refusal }
 
 const min_players = 2
@@ -32,6 +33,7 @@ pub type Town {
   has_reminded: Bool = false,
   seats: List<Seat> = [],
   game: Game? = none,
+  outcome: Frozen<Outcome>? = none,  // of the latest game to finish
   mail: List<Message> = [],
 }
   // During a game, the seats are in the order of its players.
@@ -95,8 +97,11 @@ fn Seat.is_abandoned(self, now: MonotonicTime) -> Bool {
 
 pub fn Town.has_anyone_here(self) -> Bool { @seats.any(seat => seat.presence is :here(_)) }
 
-pub fn Town.is_deserted(self, now: MonotonicTime) -> Bool {
-  @seats.all(seat => seat.is_abandoned(now))
+fn Town.is_deserted(self, now: MonotonicTime) -> Bool { @seats.all(seat => seat.is_abandoned(now)) }
+
+// Whether there's nothing left that anyone could come back for.
+pub fn Town.can_close(self, now: MonotonicTime) -> Bool {
+  @seats.is_empty() and not (@outcome is some(outcome) and outcome.is_recent(now))
 }
 
 // Returns what players have been told since the last call.
@@ -117,6 +122,20 @@ pub fn Town.join(edit self, client: ClientId, name: Str) fails Refusal {
 
 pub data NoSuchSeat {}
 
+fn Town.seat_with(self, key: Str) -> Int? {
+  @seats.find_where(seat => sha256.constant_time_eq(seat.key, key))
+}
+
+// Returns the final scores, if this is the key of one of their players who no longer has a seat.
+pub fn Town.scores_for(self, key: Str, now: MonotonicTime) -> Text? {
+  outcome = try @outcome
+  if @seat_with(key) is not none or outcome.player_with(key) is none or not outcome.is_recent(now) {
+    return none
+  }
+
+  briefing.final_scores(outcome.game)
+}
+
 // Gives the seat that has this key to a new connection. Returns the one that still held it, if any,
 // since a player often finds out that a connection is dead before the server does.
 pub fn Town.rejoin(edit self, client: ClientId, key: Str) -> ClientId? fails NoSuchSeat {
@@ -127,7 +146,7 @@ pub fn Town.rejoin(edit self, client: ClientId, key: Str) -> ClientId? fails NoS
   claim @seats.size == old @seats.size
     and every index, seat in old @seats { seat.key == key or @seats[index] == seat }
 
-  seat = @seats.find_where(each => sha256.constant_time_eq(each.key, key)) else fail NoSuchSeat {}
+  seat = @seat_with(key) else fail NoSuchSeat {}
   previous = replace(edit @seats[seat].presence, :here(client))
   @tell_all("{@seats[seat].name} is back.")
   @tell(seat, @situation(seat))
@@ -171,9 +190,18 @@ pub fn Town.act(edit self, client: ClientId, action: Action) fails Refusal {
   match action {
     :start => @start()
     :ask(:look) => @tell(seat, @situation(seat))
-    :ask(question) => @tell(seat, briefing.answer(@game else fail not_started(), seat, question))
+    :ask(question) => @tell(seat, @answer(seat, question))
     :play(move) => @play(seat, move)
   }
+}
+
+// Between games, a question is about the last one, for those who played in it.
+fn Town.answer(self, seat: Int, question: Question) -> Text fails Refusal {
+  if @game is some(game) { return briefing.answer(game, seat, question) }
+  if question is :forecast(_) { fail not_started() }
+  outcome = @outcome else fail not_started()
+  player = outcome.player_with(@seats[seat].key) else fail not_started()
+  briefing.answer(outcome.game, player, question)
 }
 
 fn not_started() -> Refusal {
@@ -231,6 +259,7 @@ fn Town.begin_turn(edit self) {
   game = @game else panic("there's no game")
   if game.is_over() {
     @tell_all(briefing.situation(game, 0))
+    @outcome = Frozen.of(Outcome(game, @seats.map(seat => seat.key), Clock.monotonic()))
     @game = none
     @seats.retain(seat => seat.presence is :here(_))
   }
@@ -266,7 +295,7 @@ fn Town.needs_reminder(self, now: MonotonicTime) -> Bool {
 pub fn Town.needs_tick(self, now: MonotonicTime) -> Bool {
   claim if @game is not none and not is_stuck(self) and now >= @deadline { result }
 
-  @is_deserted(now) or @needs_reminder(now) or @overdue_seat(now) is not none
+  @can_close(now) or @needs_reminder(now) or @overdue_seat(now) is not none
 }
 
 // Does whatever has fallen due. An overdue player's jobs so far are built.
@@ -281,6 +310,12 @@ pub fn Town.tick(edit self, now: MonotonicTime) {
 
   // Until then, a player who is connected keeps their turn and their draft.
   claim if now < old @deadline { keeps_waiting(old self, self) }
+
+  // If a deserted game were played out, years that nobody played would replace the town's result.
+  if @game is some(game) and not game.is_last_year() and @is_deserted(now) {
+    @game = none
+    @seats.clear()
+  }
 
   while @overdue_seat(now) is some(seat) {
     invariant keeps_time(old self, self)

@@ -1,0 +1,23 @@
+// The result of a finished game, which its players can look back at. They're known by their keys,
+// since their seats and names may have gone to others.
+import sha256
+import ./game { Game }
+
+const keeping_time = 10m  // How long a result is kept for a player who has no seat.
+
+pub type Outcome {
+  pub readonly game: Game,
+  pub readonly keys: List<Text>,  // in the order of the game's players
+  pub readonly ended: MonotonicTime,
+}
+
+pub fn Outcome.new(take game: Game, take keys: List<Text>, ended: MonotonicTime) -> Outcome {
+  Outcome { game, keys, ended }
+}
+
+pub fn Outcome.is_recent(self, now: MonotonicTime) -> Bool { now - @ended < keeping_time }
+
+// Returns the place in the game of the player who had this key.
+pub fn Outcome.player_with(self, key: Str) -> Int? {
+  @keys.find_where(each => sha256.constant_time_eq(each, key))
+}

@@ -494,3 +494,46 @@ test "a key gives its own game's result while the next is played, and nobody is 
     expect send("bob", rejoins[1]) == final_scores(heard)
   })
 }
+
+const too_late = "! That year has already ended.\n"
+
+// In 1696 bob says `done`, and ann's time runs out. Returns within two seconds of that.
+fn let_ann_run_out_of_time() {
+  start_game(["ann", "bob"])
+  _ = send("ann", "levy 1 3 7")
+  _ = send("bob", "done")
+  wait(301s)
+  for name in ["ann", "bob"] {
+    expect receive(name).contains("can't wait any longer for ann.")
+  }
+}
+
+test "a `done` that comes just too late doesn't give up the next year" with scenarios {
+  with_server(() => {
+    let_ann_run_out_of_time()
+    _ = send("bob", "levy 1 3 7")
+    wait(2s)
+    _ = receive("ann")
+    expect send("ann", "done") == too_late
+    expect receive("bob") == ""
+    expect send("ann", "open n1\nbrick n1").contains("brick n1 (")
+    expect send("ann", "done") == "ann is done. Waiting for bob.\n"
+    expect send("bob", "done").contains("== The bills for 1697 ==")
+  })
+}
+
+test "a `done` that comes eleven seconds late is for the next year" with scenarios {
+  with_server(() => {
+    let_ann_run_out_of_time()
+    _ = send("bob", "levy 1 3 7")
+    wait(10s)
+    expect send("ann", "done").ends_with("ann is done. Waiting for bob.\n")
+  })
+}
+
+test "a late `done` is refused in the same words before the next tax is levied" with scenarios {
+  with_server(() => {
+    let_ann_run_out_of_time()
+    expect send("ann", "done\ndone") == "{too_late}! Wait until the tax is levied.\n"
+  })
+}

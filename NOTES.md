@@ -16,9 +16,6 @@
 - **Does a game that everyone has left for two minutes have a result?** Only if it had reached its
   last year, which is then finished. Otherwise it's dropped, and the town keeps its earlier result.
   The alternative is to play out every such game, and name a winner of years that nobody played.
-- **Should a command say which year it's for?** It applies to the turn in which it arrives. If the
-  next assessor is away, their tax is levied at once, so a `done` that's a second late gives up the
-  next year's remodeling. The alternative is to let `undo` take back a `done`.
 
 ## Rules that must always hold
 
@@ -42,6 +39,9 @@
 - The town's average daylight and the assessor's pay are rounded down. A tied win is shared.
 - There's a reminder 30 seconds before a turn ends. Then an assessor who hasn't levied plays cards
   1, 3 and 7, and a player who isn't done has their jobs so far built.
+- When the town stops waiting for a player's remodeling, their first `done` in the next ten seconds
+  gets `! That year has already ended.`, and nobody else is told. That stops when the game ends. Any
+  other command applies to the turn in which it arrives.
 - A player who leaves a game keeps their seat until it ends, and goes on paying tax. After two
   minutes the game stops waiting for them. A town that everyone has left for that long is closed,
   unless it holds a result that's less than ten minutes old.

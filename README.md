@@ -47,7 +47,8 @@ with the server.
   one or more each of brackets and exemptions. A window is exempt if one card covers all of it. The
   rest are taxed, each at the highest rate of the brackets that their number reaches.
 - **Remodeling.** You get five jobs a year. Bricking up costs 1 shilling, merging two openings 2,
-  and opening a bay 3. Merging changes the count, and not the light.
+  and opening a bay 3. Merging changes the count, and not the light. If your time runs out, your
+  first `done` in the next ten seconds is refused, so that it doesn't give up the next year.
 - **The assessor's pay** is 50% of the town's tax, less 2 points for each point that the houses'
   average daylight is below 60.
 - **Your score** is each year's daylight, less what you spend, plus your pay. A game lasts five to

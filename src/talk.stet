@@ -43,7 +43,7 @@ pub fn handle_connection(edit connection: listener.Connection) {
     ) else continue
 
     goes_on = run_line(edit connection, session.client, line) catch Refusal(refusal) {
-      connection.send("! {refusal.reason}\n")
+      connection.send("{refusal.line()}\n")
       true
     }
 

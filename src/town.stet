@@ -13,6 +13,7 @@ const min_players = 2
 const max_players = 6
 const absence_limit = 2m  // After this, the game stops waiting for a player who has gone away.
 const reminder_time = 30s
+const late_done_time = 10s  // How long after being cut short a `done` is taken to be for that year.
 
 // Identifies a connection, and is never reused.
 pub type ClientId = Int
@@ -24,7 +25,14 @@ pub type Action = start | ask(Question) | play(Move)
 
 // A player who leaves during a game keeps their seat until it ends.
 type Presence = here(ClientId) | away(since: MonotonicTime)
-data Seat { name: Text, key: Text, presence: Presence }
+
+data Seat {
+  name: Text,
+  key: Text,
+  presence: Presence,
+  // When this game last stopped waiting for their remodeling, unless they've said `done` since.
+  cut_short: MonotonicTime? = none,
+}
 
 pub type Town {
   name: Text,
@@ -191,6 +199,7 @@ pub fn Town.act(edit self, client: ClientId, action: Action) fails Refusal {
     :start => @start()
     :ask(:look) => @tell(seat, @situation(seat))
     :ask(question) => @tell(seat, @answer(seat, question))
+    :play(:done) => @say_done(seat)
     :play(move) => @play(seat, move)
   }
 }
@@ -218,6 +227,15 @@ fn Town.start(edit self) fails Refusal {
   for seat in 0..@seats.size { @tell(seat, briefing.answer(game, seat, :house(none))) }
   @game = game
   @begin_turn()
+}
+
+fn Town.say_done(edit self, seat: Int) fails Refusal {
+  if @seats[seat].cut_short.take() is some(since) and Clock.monotonic() - since < late_done_time {
+    // This mustn't fail, which would put `cut_short` back and refuse the next `done` as well.
+    @tell(seat, Refusal { reason: "That year has already ended." }.line())
+  } else {
+    @play(seat, :done)
+  }
 }
 
 fn Town.play(edit self, seat: Int, move: Move) fails Refusal {
@@ -262,6 +280,7 @@ fn Town.begin_turn(edit self) {
     @outcome = Frozen.of(Outcome(game, @seats.map(seat => seat.key), Clock.monotonic()))
     @game = none
     @seats.retain(seat => seat.presence is :here(_))
+    for edit seat in @seats { seat.cut_short = none }
   }
 
   @deadline = Clock.monotonic() + @turn_time
@@ -321,6 +340,7 @@ pub fn Town.tick(edit self, now: MonotonicTime) {
     invariant keeps_time(old self, self)
 
     is_assessing = @game?.view(seat) is some(:assessing(_))
+    if not is_assessing { @seats[seat].cut_short = now }
     @tell_all("The town can't wait any longer for {@seats[seat].name}.")
     @play(seat, if is_assessing { :levy(copy deal.default_cards) } else { :done }) catch _ {
       panic("the game refused the move that it was waiting for")

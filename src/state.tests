@@ -409,3 +409,45 @@ test "whoever comes and goes, a result is what its players were told, and is sho
         or (club.latest is some(told) and Clock.monotonic() - told.at < 10m))
   }
 }
+
+// Founds a town and starts a game in it, and returns its two players.
+fn State.start_game(edit self, edit tx: Tx, town: Str) -> List<ClientId> {
+  clients: List<ClientId> = [@seat(edit tx, "ann", town), @seat(edit tx, "bob", town)]
+  @act(edit tx, clients[0], :start)
+  clients
+}
+
+// Returns the line that takes the seat back.
+fn State.cut_off(edit self, edit tx: Tx, client: ClientId, town: Str) -> Text {
+  key = key_in(@take_outbox(client).text)
+  @disconnect(edit tx, client)
+  "rejoin {town} {key}"
+}
+
+test "a game outlasts a visitor who founds and leaves more than the server holds" {
+  var state = State { turn_time: 5m, max_towns: 20 }, tx = Tx.for_test()
+  clients = state.start_game(edit tx, "bath")
+  for line in ["levy 1 3 7", "open n1", "brick n1"] { _ = state.type_line(clients[0], line) }
+  rejoins = clients.map(client => state.cut_off(edit tx, client, "bath"))
+  for game in 0..50 {
+    for client in state.start_game(edit tx, "left{game}") { state.disconnect(edit tx, client) }
+  }
+
+  expect state.say(state.connect(), rejoins[0]).contains("brick n1 (")
+  expect state.say(state.connect(), rejoins[1]).starts_with("bob is back.")
+}
+
+test "a new town on a full server closes just the newest that has nobody connected" {
+  var state = State { turn_time: 5m, max_towns: 5 }, tx = Tx.for_test()
+  towns = ["ely", "bath", "rye", "york", "hull"]
+  players = towns.map(town => state.start_game(edit tx, town))
+  rejoins = [2, 3, 0].map(index => {
+    state.disconnect(edit tx, players[index][1])
+    state.cut_off(edit tx, players[index][0], towns[index])
+  })
+
+  _ = state.seat(edit tx, "cat", "kew")
+  expect state.towns.keys().sorted() == ["bath", "ely", "hull", "kew", "rye"]
+  expect rejoins.map(line => state.say(state.connect(), line).starts_with("ann is back."))
+    == [true, false, true]
+}

@@ -451,3 +451,113 @@ test "a new town on a full server closes just the newest that has nobody connect
   expect rejoins.map(line => state.say(state.connect(), line).starts_with("ann is back."))
     == [true, false, true]
 }
+
+// A server with room for four towns, and beside it a plain list of them, oldest first.
+type County { state: State = State { turn_time: 5m, max_towns: 4 }, towns: List<Listing> = [] }
+
+data Listing { name: Text, connected: List<ClientId> = [], keys: List<Text> = [] }
+
+type Place = Int where 0 <= it < 7
+
+type Traffic =
+  | join(Place)
+  | start(Place)
+  | finish(Place)
+  | one_leaves(Place)
+  | all_leave(Place)
+  | rejoin(Place)
+  | wait(Minutes)
+
+type Traffics = List<Traffic> where it.size <= 40
+
+fn County.join(edit self, town: Str) {
+  client = @state.connect()
+  welcome = @state.say(client, "join p{client} {town}")
+  if not @towns.any(listing => listing.name == town) {
+    if @towns.size == 4 {
+      newest = @towns.find_last_where(listing => listing.connected.is_empty()) else {
+        expect welcome == "! There's no room for another town. Try again later.\n"
+        return
+      }
+
+      _ = @towns.remove(newest)
+    }
+
+    expect welcome.contains("In town: p{client}.")
+    @towns.push(Listing { name: town })
+  }
+
+  if not welcome.starts_with("! ")
+      and edit @towns.first_where(listing => listing.name == town) is some(listing) {
+    listing.connected.push(client)
+    listing.keys.push(key_in(welcome))
+  }
+}
+
+fn County.undergo(edit self, traffic: Traffic) {
+  var tx = Tx.for_test()
+  place = match traffic {
+    :join(at) | :start(at) | :finish(at) | :one_leaves(at) | :all_leave(at) | :rejoin(at) => at
+    :wait(minutes) => {
+      _ = tasks.sleep(1m * minutes)
+      for listing in @towns { @state.tick(edit tx, listing.name) }
+      @forget_closed()
+      return
+    }
+  }
+
+  town = "town{place}"
+  if traffic is :join(_) | :start(_) { @join(town) }
+  if traffic is :start(_) { @join(town) }
+  edit listing = @towns.first_where(each => each.name == town) else return
+  match traffic {
+    :start(_) => for client in listing.connected { _ = @state.type_line(client, "start") }
+    :finish(_) => for _ in 0..8 {
+      for line in ["levy 1 3 7", "done"] {
+        for client in listing.connected { _ = @state.say(client, line) }
+      }
+    }
+    :one_leaves(_) | :all_leave(_) => {
+      while listing.connected.pop() is some(client) {
+        @state.disconnect(edit tx, client)
+        if traffic is :one_leaves(_) { break }
+      }
+
+      @forget_closed()
+    }
+    :rejoin(_) => if listing.connected.is_empty() {
+      // Someone who is only shown a result isn't connected to the town.
+      client = @state.connect()
+      reply = @state.say(client, "rejoin {town} {listing.keys[listing.keys.size - 1]}")
+      if reply.contains(" is back.") { listing.connected.push(client) }
+    }
+    :join(_) | :wait(_) => {}
+  }
+}
+
+// When an empty town closes by itself is tested above.
+fn County.forget_closed(edit self) {
+  open = @state.towns.keys()
+  @towns.retain(listing => open.has(listing.name) or not listing.connected.is_empty())
+}
+
+test "a new town displaces just the one that a plain list says, whoever comes and goes" (
+  traffics: Traffics,
+) {
+  var county = County {}
+  opening: List<Traffic> = [
+    :start(0),
+    :start(1),
+    :start(2),
+    :start(3),
+    :finish(1),
+    :all_leave(1),
+    :all_leave(0),
+  ]
+  closing: List<Traffic> = List.filled_by(7, place => Traffic.join(6 - place))
+  for traffic in opening + traffics + closing {
+    county.undergo(traffic)
+    expect county.state.towns.keys().sorted()
+      == county.towns.map(listing => copy listing.name).sorted()
+  }
+}

@@ -1,8 +1,7 @@
 // Times turns on the built server while it's crowded. A simulation can't show this, since work
 // takes no time there, and its tasks don't queue for the core as real ones do.
-import net
 import tasks
-import ./harness { Player, join, with_server }
+import ./harness { Player, found_town, start_game, with_server }
 
 const turn_time = 5s
 
@@ -12,17 +11,6 @@ const max_overrun = 4s
 const abandoned_games = 8000
 const busy_games = 200
 const watched_games = 40
-
-fn found_town(port: net.Port, town: Str) -> List<Player> {
-  [join(port, "ann", town), join(port, "bob", town)]
-}
-
-fn start_game(port: net.Port, town: Str) -> List<Player> {
-  var players = found_town(port, town)
-  players[0].say("start")
-  _ = players[0].read_to("This turn ends in")
-  players
-}
 
 // Asks questions as fast as the server answers them, until it's canceled.
 fn pester(player: Player) {

@@ -5,14 +5,36 @@ import net
 import settings
 import unix
 
-pub unique type Player { pub socket: net.Conn, unread: Text = "" }
+pub unique type Player {
+  pub socket: net.Conn,
+  pub readonly rejoin_line: Text = "",
+  unread: Text = "",
+}
 
-pub fn join(port: net.Port, name: Str, town: Str) -> Player {
+pub fn connect(port: net.Port) -> Player {
   var player = Player { socket: net.connect("127.0.0.1", port) }
   _ = player.read_to("THE WINDOW TAX")
+  player
+}
+
+pub fn join(port: net.Port, name: Str, town: Str) -> Player {
+  var player = connect(port)
   player.say("join {name} {town}")
+  _ = player.read_to("come back with: ")
+  player.rejoin_line = player.read_to("\n")
   _ = player.read_to("In town")
   player
+}
+
+pub fn found_town(port: net.Port, town: Str) -> List<Player> {
+  [join(port, "ann", town), join(port, "bob", town)]
+}
+
+pub fn start_game(port: net.Port, town: Str) -> List<Player> {
+  var players = found_town(port, town)
+  players[0].say("start")
+  _ = players[0].read_to("This turn ends in")
+  players
 }
 
 pub fn Player.say(self, line: Str) { @socket.add("{line}\n".bytes) }

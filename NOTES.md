@@ -7,10 +7,6 @@
 - **How do daylight and money compare?** The spec gives no rate. One point of daylight for one year
   is worth one shilling, and nobody can run out of money.
 - **Should a game outlive the server?** The spec doesn't ask for it, so games are kept in memory.
-- **Whose game gives way when the server is full?** Every game with nobody connected is closed. One
-  visitor can fill the server in 15 seconds, and so end a game whose players were all just cut off.
-  Refusing new towns instead would let that visitor shut everyone out. A limit for each address
-  would stop both, but would also limit a school or an office.
 - **Should a town be private?** Anyone who knows its name can join it, start the game before your
   friends arrive, or sit in its six seats for good. The alternative is a host, or a password.
 - **Does a game that everyone has left for two minutes have a result?** Only if it had reached its
@@ -56,4 +52,8 @@
 - A connection is closed for a line over 256 bytes, for falling 64 KB behind in reading, for leaving
   a reply stuck unread for a minute, or for ten minutes of silence before joining or partway through
   a line.
-- The server holds 10,000 towns. When it's full, towns with nobody connected are closed at once.
+- The server holds 10,000 towns, counting those that hold only a result. When it's full, a new town
+  displaces just one other: of those with nobody connected, the one that was founded last. If every
+  town has someone connected, the new one is refused. There's no limit for each address.
+- A town is founded by the `join` that finds it closed. Rejoining, or starting another game, doesn't
+  make it newer. Someone who has only been sent its result isn't connected to it.

@@ -10,6 +10,12 @@ Each player connects with any line-by-line client, such as `nc 127.0.0.1 1696`. 
 five minutes, which `--turn-seconds N` changes. Games and results are kept only in memory, and end
 with the server.
 
+The server holds 10,000 towns. When it's full, a new town displaces the newest one that has nobody
+connected, or is refused if there's none. So a visitor who keeps starting and leaving games
+displaces their own. That can't protect every game. If all your players are cut off from a full
+server, your game or result is safe only while some newer town has nobody connected. It can be lost
+if your town was founded after the visitor's, or if they stay connected in all of theirs.
+
 ## Playing
 
 | Type | To |

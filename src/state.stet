@@ -20,12 +20,17 @@ pub type State {
   turn_time: Duration,
   max_towns: Int = 10_000,
   towns: Table<Text, Town> = Table(),
+  // The towns with nobody connected, by number. Searching `towns` for each new one on a full server
+  // would take long enough to hold up turns.
+  vacant_towns: Table<Int, Text> = Table(),
   clients: Table<ClientId, Client> = Table(),
   next_client: ClientId = 0,
+  next_town: Int = 0,
 }
 
 fn State.visit_tables(edit self, edit visitor: Visitor) {
   @towns.visit(edit visitor)
+  @vacant_towns.visit(edit visitor)
   @clients.visit(edit visitor)
 }
 
@@ -48,7 +53,7 @@ pub fn State.disconnect(edit self, edit tx: Tx, client: ClientId) {
   if town is some(name) {
     @towns.at_to_edit(name).leave(client)
     @deliver_mail(edit tx, name)
-    if @towns.at(name).can_close(Clock.monotonic()) { @towns.remove(name) }
+    @take_census(name)
   }
 
   @clients.remove(client)
@@ -58,20 +63,42 @@ fn State.check_is_stranger(self, client: ClientId) fails Refusal {
   if @clients.at(client).town is not none { fail Refusal { reason: "You're already in a town." } }
 }
 
-// Games that everyone has left go first, or one visitor could fill the server with them.
-fn State.make_room_for_a_town(edit self) fails Refusal {
-  if @towns.size() >= @max_towns { @towns.retain((_, town) => town.has_anyone_here()) }
+// The newest vacant town gives way, so a visitor who keeps founding towns displaces their own.
+fn State.found_town(edit self, name: Str) fails Refusal {
   if @towns.size() >= @max_towns {
-    fail Refusal { reason: "There's no room for another town. Try again later." }
+    newest = @vacant_towns.keys().max()
+      else fail Refusal { reason: "There's no room for another town. Try again later." }
+    @close_town(@vacant_towns.at(newest))
+  }
+
+  @towns.put(name, Town(name, @next_town, @turn_time))
+  @next_town += 1
+}
+
+fn State.close_town(edit self, name: Str) {
+  @vacant_towns.remove(@towns.at(name).number)
+  @towns.remove(name)
+}
+
+// Follows anything that may have changed who is in a town.
+fn State.take_census(edit self, name: Str) {
+  town = @towns.at(name)
+  if town.has_anyone_here() {
+    @vacant_towns.remove(town.number)
+  } else if town.can_close(Clock.monotonic()) {
+    @close_town(name)
+  } else {
+    @vacant_towns.put(town.number, name)
   }
 }
 
 pub fn State.join(edit self, edit tx: Tx, client: ClientId, name: Str, town: Str) fails Refusal {
   @check_is_stranger(client)
-  if not @towns.has(town) { @make_room_for_a_town() }
-  @towns.get_or_insert(town, Town(town, @turn_time)).join(client, name)
+  if not @towns.has(town) { @found_town(town) }
+  @towns.at_to_edit(town).join(client, name)
   @clients.at_to_edit(client).town = town
   @deliver_mail(edit tx, town)
+  @take_census(town)
 }
 
 // Returns whether the client now has a seat. A player who has lost theirs is just sent the result.
@@ -91,6 +118,7 @@ pub fn State.rejoin(edit self, edit tx: Tx, client: ClientId, town: Str, key: St
 
   @clients.at_to_edit(client).town = town
   @deliver_mail(edit tx, town)
+  @take_census(town)
   true
 }
 
@@ -101,11 +129,10 @@ pub fn State.act(edit self, edit tx: Tx, client: ClientId, action: Action) fails
 }
 
 fn State.tick(edit self, edit tx: Tx, town: Str) {
-  now = Clock.monotonic()
   edit ticking = @towns.get_to_edit(town) else return  // Its last player may have just left.
-  ticking.tick(now)
+  ticking.tick(Clock.monotonic())
   @deliver_mail(edit tx, town)
-  if @towns.at(town).can_close(now) { @towns.remove(town) }
+  @take_census(town)
 }
 
 // Ends overdue turns and closes deserted towns, until the server stops.

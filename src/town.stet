@@ -36,6 +36,7 @@ data Seat {
 
 pub type Town {
   name: Text,
+  pub readonly number: Int,  // A town that was founded later has a higher one.
   turn_time: Duration,
   deadline: MonotonicTime,  // when the turn ends, if there's a game
   has_reminded: Bool = false,
@@ -93,10 +94,10 @@ spec fn keeps_waiting(before: Town, after: Town) -> Bool {
 // A finished game waits for nobody, so a town that kept one would never move on.
 spec fn is_stuck(town: Town) -> Bool { town.game is some(game) and game.is_over() }
 
-pub fn Town.new(name: Str, turn_time: Duration) -> Town {
+pub fn Town.new(name: Str, number: Int, turn_time: Duration) -> Town {
   claim result.game is none and result.turn_time == turn_time
 
-  Town { name, turn_time, deadline: Clock.monotonic() }
+  Town { name, number, turn_time, deadline: Clock.monotonic() }
 }
 
 fn Seat.is_abandoned(self, now: MonotonicTime) -> Bool {

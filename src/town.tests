@@ -106,7 +106,7 @@ test "a `done` counts unless it's the first within ten seconds of being cut shor
   years_played: Years,
   steps: List<Step>,
 ) {
-  var witness = Witness { town: Town("bath", if has_short_turns { 4s } else { 5m }) }
+  var witness = Witness { town: Town("bath", 0, if has_short_turns { 4s } else { 5m }) }
   for who, name in names { witness.town.join(who, name) }
   witness.keys = witness.town.seats.map(seat => seat.key)
   witness.take_step(:start)

@@ -2,13 +2,6 @@
 
 ## Open questions about the spec
 
-- **Can players open and shut doors?** The spec lets them change only windows, so each door is
-  open or shut for the whole game, and a shut door stops light as a wall does.
-- **How do daylight and money compare?** The spec gives no rate. One point of daylight for one year
-  is worth one shilling, and nobody can run out of money.
-- **Should a game outlive the server?** The spec doesn't ask for it, so games are kept in memory.
-- **Should a town be private?** Anyone who knows its name can join it, start the game before your
-  friends arrive, or sit in its six seats for good. The alternative is a host, or a password.
 - **Does a game that everyone has left for two minutes have a result?** Only if it had reached its
   last year, which is then finished. Otherwise it's dropped, and the town keeps its earlier result.
   The alternative is to play out every such game, and name a winner of years that nobody played.
@@ -20,16 +13,20 @@
 3. A room with no open path to a window gets no daylight.
 4. Bricking up a window never brightens a room.
 5. The assessor never gets more than half of the tax, and a darker town never pays a larger share.
-6. Nobody sees or changes my remodeling before the year ends.
+6. Nobody sees or changes my remodeling before the year ends. How long a reply takes needs no test.
 7. Nobody can stall a game by going silent or leaving, and turns end on time on a crowded server.
 8. A finished game's result never changes, and is what its players were told when it ended.
 9. A key shows only its own game's result, and never takes another player's seat.
 
 ## Other rules
 
+- Games and results are kept only in memory, and end with the server.
+- A town is open to anyone who knows its name, with no host or password.
 - Players are the assessor in the order that they joined. Nobody can join a game in progress.
 - Each assessor is dealt a new hand: two counting cards, four brackets and three exemptions.
 - A house has nine rooms, twelve openings at the start, and eight inner doors, of which two are shut.
+- Each door is open or shut for the whole game, and a shut door stops light as a wall does.
+- One point of daylight for one year is worth one shilling, and nobody can run out of money.
 - Bricking up part of a merged window splits it. Nothing else unmerges one.
 - A command with several jobs is carried out whole or not at all. `levy` and `done` are final.
 - The town's average daylight and the assessor's pay are rounded down. A tied win is shared.

@@ -10,6 +10,9 @@ Each player connects with any line-by-line client, such as `nc 127.0.0.1 1696`. 
 five minutes, which `--turn-seconds N` changes. Games and results are kept only in memory, and end
 with the server.
 
+Anyone who knows a town's name can join it, and start its game. There's no host or password, so to
+play among friends, choose a name that's hard to guess.
+
 The server holds 10,000 towns. When it's full, a new town displaces the newest one that has nobody
 connected, or is refused if there's none. So a visitor who keeps starting and leaving games
 displaces their own. That can't protect every game. If all your players are cut off from a full

@@ -14,7 +14,8 @@
 4. Bricking up a window never brightens a room.
 5. The assessor never gets more than half of the tax, and a darker town never pays a larger share.
 6. Nobody sees or changes my remodeling before the year ends. How long a reply takes needs no test.
-7. Nobody can stall a game by going silent or leaving, and turns end on time on a crowded server.
+7. Nobody can stall a game by going silent or leaving, and turns end on time on a crowded server,
+   even while a visitor keeps a full one churning.
 8. A finished game's result never changes, and is what its players were told when it ended.
 9. A key shows only its own game's result, and never takes another player's seat.
 

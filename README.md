@@ -95,7 +95,8 @@ a tick does panic, its changes are dropped, so a tick that kept panicking would 
   a game goes on without one who is silent, gone or not reading.
 - Dealing, turn order, joining and rejoining, including players who act at once.
 - **The built server.** Fifty six-player games are played at once. Turns end on time in forty towns,
-  among 8,000 abandoned games and 400 connections that never stop asking.
+  on a server that's full of abandoned games, while 400 connections never stop asking and fifty
+  visitors keep founding towns. A game that's cut off outlasts 10,500 that are started and left.
 
 ## The code
 

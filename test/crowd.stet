@@ -1,16 +1,18 @@
-// Times turns on the built server while it's crowded. A simulation can't show this, since work
-// takes no time there, and its tasks don't queue for the core as real ones do.
+// Times turns on the built server while it's full, busy and churning. A simulation can't show this,
+// since work takes no time there, and its tasks don't queue for the core as real ones do.
+import net
 import tasks
-import ./harness { Player, found_town, start_game, with_server }
+import ./harness { Player, connect, found_town, start_game, with_server }
 
 const turn_time = 5s
 
 // The server looks at its clock once a second. The rest is for a slow machine.
 const max_overrun = 4s
 
-const abandoned_games = 8000
+const abandoned_games = 10_000  // This fills the server.
 const busy_games = 200
 const watched_games = 40
+const visitors = 50
 
 // Asks questions as fast as the server answers them, until it's canceled.
 fn pester(player: Player) {
@@ -23,6 +25,34 @@ fn pester(player: Player) {
       loop { player.say(questions) }
     } catch _ {},
   )
+}
+
+// Starts and leaves one game after another, until it's canceled. Each displaces a town.
+fn churn(port: net.Port, visitor: Int) {
+  var games = 0
+  loop {
+    _ = start_game(port, "v{visitor}x{games}") catch why {
+      if tasks.is_canceled() { return }
+
+      panic("a visitor was cut off: {why}")
+    }
+
+    games += 1
+  }
+}
+
+// On a full server, a game that has been left gives way to the next town.
+fn check_is_full(port: net.Port) {
+  players = start_game(port, "probe")
+  for player in players {
+    player.say("quit")
+    while player.socket.next() is not none {}
+  }
+
+  _ = found_town(port, "usurper")
+  var ann = connect(port)
+  ann.say("{players[0].rejoin_line}\nquit")
+  _ = ann.read_to("No seat has that key.")
 }
 
 // Starts a game in which nobody moves, and times a turn of each kind: to levy, and to remodel.
@@ -56,12 +86,16 @@ fn main() {
     var busy = List<Player>()
     for game in 0..busy_games { busy.append(start_game(port, "busy{game}")) }
 
+    check_is_full(port)
     tasks.cancel_when(
       () => tasks.each(edit watched, (_, players) => {
         _ = tasks.sleep(1ms * Random.below(turn_time.ms()))
         check_turns(edit players[0])
       }),
-      () => tasks.each_index(busy.size, index => pester(busy[index])),
+      () => tasks.cancel_when(
+        () => tasks.each_index(busy.size, index => pester(busy[index])),
+        () => tasks.each_index(visitors, visitor => churn(port, visitor)),
+      ),
     )
   })
 }

@@ -82,12 +82,21 @@ spec fn keeps_time(before: Town, after: Town) -> Bool {
 spec fn keeps_waiting(before: Town, after: Town) -> Bool {
   every index, seat in before.seats {
     if seat.presence is :here(_) and before.game is some(was) and was.is_waiting_for(index) {
-      after.seats == before.seats
+      keeps_seats(before, after)
+        and after.seats[index] == seat
         and after.game is some(now)
         and turns_taken(now) == turns_taken(was)
         and now.is_waiting_for(index)
         and now.view(index) == was.view(index)
     }
+  }
+}
+
+// Whether the same players have the same seats, keys and connections.
+spec fn keeps_seats(before: Town, after: Town) -> Bool {
+  after.seats.size == before.seats.size and every index, was in before.seats {
+    now = after.seats[index]
+    now.name == was.name and now.key == was.key and now.presence == was.presence
   }
 }
 
@@ -339,6 +348,7 @@ pub fn Town.tick(edit self, now: MonotonicTime) {
 
   while @overdue_seat(now) is some(seat) {
     invariant keeps_time(old self, self)
+    invariant if now < old @deadline { keeps_waiting(old self, self) }
 
     is_assessing = @game?.view(seat) is some(:assessing(_))
     if not is_assessing { @seats[seat].cut_short = now }

@@ -62,6 +62,8 @@ pub type Town {
       is_one_turn_away(@deadline, @turn_time)
     }
   }
+  // A result stays as it is until another game finishes, and then has that game's players and keys.
+  claim every pub method { keeps_result(old self, self) }
 
 // Whether the deadline is one turn's time after the clock was read in this call.
 spec fn is_one_turn_away(deadline: MonotonicTime, turn_time: Duration) -> Bool {
@@ -97,6 +99,21 @@ spec fn keeps_seats(before: Town, after: Town) -> Bool {
   after.seats.size == before.seats.size and every index, was in before.seats {
     now = after.seats[index]
     now.name == was.name and now.key == was.key and now.presence == was.presence
+  }
+}
+
+// Whether a game that ended has left its result, and nothing else has changed the result. Only a
+// game with nobody connected may be dropped without one.
+spec fn keeps_result(before: Town, after: Town) -> Bool {
+  is_unchanged = identical(after.outcome, before.outcome)
+  if before.game is none or after.game is not none { return is_unchanged }
+  (is_unchanged and every seat in before.seats { seat.presence is :away(_) })
+    or (after.outcome is some(outcome) and is_result_for(before.seats, outcome))
+}
+
+spec fn is_result_for(seats: [Seat], outcome: Outcome) -> Bool {
+  outcome.keys.size == seats.size and every index, seat in seats {
+    outcome.keys[index] == seat.key and outcome.game.players[index].name == seat.name
   }
 }
 
@@ -146,6 +163,15 @@ fn Town.seat_with(self, key: Str) -> Int? {
 
 // Returns the final scores, if this is the key of one of their players who no longer has a seat.
 pub fn Town.scores_for(self, key: Str, now: MonotonicTime) -> Text? {
+  claim (result is not none)
+    == (@outcome is some(latest)
+      and latest.keys.has(key)
+      and now - latest.ended < 10m
+      and every seat in @seats { seat.key != key })
+  claim if result is some(scores) {
+    @outcome is some(latest) and scores == briefing.final_scores(latest.game)
+  }
+
   outcome = try @outcome
   if @seat_with(key) is not none or outcome.player_with(key) is none or not outcome.is_recent(now) {
     return none
@@ -216,6 +242,12 @@ pub fn Town.act(edit self, client: ClientId, action: Action) fails Refusal {
 
 // Between games, a question is about the last one, for those who played in it.
 fn Town.answer(self, seat: Int, question: Question) -> Text fails Refusal {
+  claim if succeeds and @game is none {
+    @outcome is some(latest) and any player, key in latest.keys {
+      key == @seats[seat].key and result == briefing.answer(latest.game, player, question)
+    }
+  }
+
   if @game is some(game) { return briefing.answer(game, seat, question) }
   if question is :forecast(_) { fail not_started() }
   outcome = @outcome else fail not_started()
@@ -348,6 +380,8 @@ pub fn Town.tick(edit self, now: MonotonicTime) {
 
   while @overdue_seat(now) is some(seat) {
     invariant keeps_time(old self, self)
+    invariant keeps_result(old self, self)
+    invariant if @game is not none { old @game is not none and keeps_seats(old self, self) }
     invariant if now < old @deadline { keeps_waiting(old self, self) }
 
     is_assessing = @game?.view(seat) is some(:assessing(_))

@@ -271,7 +271,35 @@ fn Town.start(edit self) fails Refusal {
   @begin_turn()
 }
 
+// Whether this player was cut short within ten seconds of this call, and hasn't said `done` since.
+spec fn is_late(seat: Seat) -> Bool {
+  seat.cut_short is some(since) and every Clock.monotonic() returned now { now - since < 10s }
+}
+
+// Whether just this player was told that they were late, and is no longer taken to be.
+spec fn is_turned_away(seat: Int, before: Town, after: Town) -> Bool {
+  identical(after, Town { ..before, seats: after.seats, mail: after.mail })
+    and after.seats.size == before.seats.size
+    and (every index, was in before.seats {
+      after.seats[index] == if index == seat { Seat { ..was, cut_short: none } } else { was }
+    })
+    and if before.seats[seat].presence is :here(client) {
+      after.mail == before.mail + [Message { to: client, text: "! That year has already ended." }]
+    }
+}
+
+// Whether the game was waiting for this player's remodeling.
+spec fn is_remodeling(town: Town, seat: Int) -> Bool {
+  town.game is some(game) and unfinished_draft(game, seat) is not none
+}
+
 fn Town.say_done(edit self, seat: Int) fails Refusal {
+  claim if is_late((old @seats)[seat]) {
+    succeeds and is_turned_away(seat, old self, self)
+  } else {
+    succeeds == is_remodeling(old self, seat) and not is_remodeling(self, seat)
+  }
+
   if @seats[seat].cut_short.take() is some(since) and Clock.monotonic() - since < late_done_time {
     // This mustn't fail, which would put `cut_short` back and refuse the next `done` as well.
     @tell(seat, Refusal { reason: "That year has already ended." }.line())
@@ -359,6 +387,15 @@ pub fn Town.needs_tick(self, now: MonotonicTime) -> Bool {
   @can_close(now) or @needs_reminder(now) or @overdue_seat(now) is not none
 }
 
+spec fn notes_cut_short(before: Town, after: Town, now: MonotonicTime) -> Bool {
+  every seat in 0..before.seats.size {
+    if is_remodeling(before, seat) and before.game is some(was) and after.game is some(game) {
+      (is_remodeling(after, seat) and turns_taken(game) == turns_taken(was))
+        or after.seats.get(seat)?.cut_short == now
+    }
+  }
+}
+
 // Does whatever has fallen due. An overdue player's jobs so far are built.
 pub fn Town.tick(edit self, now: MonotonicTime) {
   // A turn whose deadline has passed is ended.
@@ -372,6 +409,10 @@ pub fn Town.tick(edit self, now: MonotonicTime) {
   // Until then, a player who is connected keeps their turn and their draft.
   claim if now < old @deadline { keeps_waiting(old self, self) }
 
+  // Nobody's remodeling is ended without a note of it, which stops their `done` from giving up the
+  // next year.
+  claim notes_cut_short(old self, self, now)
+
   // If a deserted game were played out, years that nobody played would replace the town's result.
   if @game is some(game) and not game.is_last_year() and @is_deserted(now) {
     @game = none
@@ -382,6 +423,7 @@ pub fn Town.tick(edit self, now: MonotonicTime) {
     invariant keeps_time(old self, self)
     invariant keeps_result(old self, self)
     invariant if @game is not none { old @game is not none and keeps_seats(old self, self) }
+    invariant notes_cut_short(old self, self, now)
     invariant if now < old @deadline { keeps_waiting(old self, self) }
 
     is_assessing = @game?.view(seat) is some(:assessing(_))

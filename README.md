@@ -82,6 +82,9 @@ a tick does panic, its changes are dropped, so a tick that kept panicking would 
 | Whatever you've ordered, the game gives another player the same answer or refusal to each question. A town addresses its reply to your question, order or undo to you alone, and they change nothing that others can see | That the town asks on behalf of the right player, what it announces to everyone, and delivery to the right connection are tested |
 | While you're remodeling, no other player's move changes your draft or ends your turn. Leaving and rejoining don't change the game, and `rejoin` takes only a seat whose key was given | That a key is random and told only to its owner is tested |
 | No move, departure or return puts off a turn's deadline, and each turn starts with its full time. A tick before the deadline leaves a connected player their turn, and one after it ends the turn. No turn is played twice, and a game has at most two for each year | That the server ticks each town on time, and that a tick returns, are tested. So are the reminder and the two minutes' absence |
+| A tick that ends your remodeling notes the time, if the game goes on. Within ten seconds of the note, `done` is answered to you alone, and changes nothing but to clear it. Otherwise `done` finishes your year, if you're remodeling | That the note lasts until then, that nobody else gets one, and that the town says `done` for the right player are tested |
+| Only the end of a game changes a town's result, which is then a finished game with the names and keys of the town's seats. A game with anyone connected can't end without one | That its figures are the ones that its players were told, and how long the town is kept, are tested |
+| A town gives its result's scores for a key just when that's one of the result's own, has no seat, and comes within ten minutes. Between games, a question is answered only for a seat whose key is in the result, and as that player | That those players do get an answer, its words, and delivery to the right connection are tested |
 
 ## How the rest is tested
 
@@ -93,6 +96,10 @@ a tick does panic, its changes are dropped, so a tick that kept panicking would 
   ones on its state. How long a reply takes isn't compared.
 - **Stalling.** Turns end on time while a player rejoins, leaves, asks or orders again and again, and
   a game goes on without one who is silent, gone or not reading.
+- **Results, late `done`s and a full server.** Players come, go, move and wait in generated orders,
+  beside a plain record of what they did and heard. That says what each key and question should
+  get, whether each `done` should count, and which town should be displaced. Displacement isn't
+  proved.
 - Dealing, turn order, joining and rejoining, including players who act at once.
 - **The built server.** Fifty six-player games are played at once. Turns end on time in forty towns,
   on a server that's full of abandoned games, while 400 connections never stop asking and fifty

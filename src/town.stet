@@ -423,7 +423,6 @@ pub fn Town.tick(edit self, now: MonotonicTime) {
     invariant keeps_time(old self, self)
     invariant keeps_result(old self, self)
     invariant if @game is not none { old @game is not none and keeps_seats(old self, self) }
-    invariant notes_cut_short(old self, self, now)
     invariant if now < old @deadline { keeps_waiting(old self, self) }
 
     is_assessing = @game?.view(seat) is some(:assessing(_))

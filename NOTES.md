@@ -2,9 +2,9 @@
 
 ## Open questions about the spec
 
-- **Does a game that everyone has left for two minutes have a result?** Only if it had reached its
-  last year, which is then finished. Otherwise it's dropped, and the town keeps its earlier result.
-  The alternative is to play out every such game, and name a winner of years that nobody played.
+- **Should short turns carry a deserted game to a result?** A game that everyone leaves before its
+  last year has no result, but a player hasn't left for good until two minutes have passed. If turns
+  run out meanwhile and bring the game to its last year, it gets a result, as it always has.
 
 ## Rules that must always hold
 
@@ -15,15 +15,18 @@
 5. The assessor never gets more than half of the tax, and a darker town never pays a larger share.
 6. Nobody sees or changes my remodeling before the year ends. How long a reply takes needs no test.
 7. Nobody can stall a game by going silent or leaving, and turns end on time on a crowded server,
-   even while a visitor keeps a full one churning.
+   even while a visitor keeps a full one churning, or keeps many computer players thinking.
 8. A finished game's result never changes, and is what its players were told when it ended.
 9. A key shows only its own game's result, and never takes another player's seat.
+10. A computer player never cheats. It makes only moves that I could make in its seat, and nothing
+    that I order or undo affects its moves before the year ends.
+11. Computer players alone never keep a game going or a town open.
 
 ## Other rules
 
 - Games and results are kept only in memory, and end with the server.
 - A town is open to anyone who knows its name, with no host or password.
-- Players are the assessor in the order that they joined. Nobody can join a game in progress.
+- Players are the assessor in the order that they arrived. Nobody can join a game in progress.
 - Each assessor is dealt a new hand: two counting cards, four brackets and three exemptions.
 - A house has nine rooms, twelve openings at the start, and eight inner doors, of which two are shut.
 - Each door is open or shut for the whole game, and a shut door stops light as a wall does.
@@ -39,6 +42,8 @@
 - A player who leaves a game keeps their seat until it ends, and goes on paying tax. After two
   minutes the game stops waiting for them. A town that everyone has left for that long is closed,
   unless it holds a result that's less than ten minutes old.
+- A game that every person has left for two minutes has no result, and the town keeps its earlier
+  one, unless the game had reached its last year. That year is then finished.
 - Rejoining closes any connection that still holds the seat. A wrong key closes the connection.
 - After a game, those who are still connected can `start` another. Until then they can ask about any
   of its players, even one who has left. Someone who joined afterward can't, under any name.
@@ -55,3 +60,12 @@
   town has someone connected, the new one is refused. There's no limit for each address.
 - A town is founded by the `join` that finds it closed. Rejoining, or starting another game, doesn't
   make it newer. Someone who has only been sent its result isn't connected to it.
+- A computer player takes the first name that's free in town of wren, hooke, pepys, defoe, locke and
+  swift. Its level is shown when it arrives and in each "In town:" list, and nowhere else.
+- A person who joins a town of six takes the place of the computer player that was invited last, and
+  sits at the end of the order. Its name counts as taken, and a refused `join` removes nobody.
+- A computer player moves as soon as it may, and the same position always gets the same move. Its
+  `done` is announced. It never plays for a person.
+- A computer player has no key, and never counts as connected. It stays for the next game, and leaves
+  when there's no game and no person in town. It stays in a result even after it's dismissed.
+- A level or a name that can't be read is refused as a mistyped command, even during a game.

@@ -10,7 +10,7 @@ pub type RoomLight = Int where 0 <= it <= full_light
 pub type HouseLight = Int where 0 <= it <= full_light * room_count
 
 // The light from one room's openings.
-type Beam = Int where 0 <= it <= 4 * bay_count
+pub type Beam = Int where 0 <= it <= 4 * bay_count
 
 const all_rooms: List<Room> = List.filled_by(room_count, room => room)
 const all_bays: List<Bay> = List.filled_by(bay_count, bay => bay)
@@ -32,10 +32,10 @@ spec fn has_path(plan: Plan, from: Room, to: Room, doors: Int) -> Bool {
   }
 }
 
-type Distance = Int where 0 <= it < room_count
+pub type Distance = Int where 0 <= it < room_count
 
 // Returns how many open doors away each room is, or none if there's no open path to it.
-fn distances_from(plan: Plan, start: Room) -> [Distance?; room_count] {
+pub fn distances_from(plan: Plan, start: Room) -> [Distance?; room_count] {
   claim every room in 0..room_count {
     if result[room] is some(doors) { has_path(plan, start, room, doors) }
   }
@@ -66,7 +66,7 @@ fn own_light(home: House, room: Room) -> Beam {
   all_bays.sum(bay => light_through(home, bay, room))
 }
 
-fn dimmed(light: Beam, distance: Distance?) -> Beam {
+pub fn dimmed(light: Beam, distance: Distance?) -> Beam {
   if distance is some(doors) { light >> doors } else { 0 }
 }
 

@@ -94,7 +94,7 @@ fn Tax.exemption_for(self, home: House, window: Window) -> Exemption? {
   @exemptions.first_where(card => card.covers(home, window))
 }
 
-fn Tax.rate_for(self, taxed_windows: Int) -> Rate {
+pub fn Tax.rate_for(self, taxed_windows: Int) -> Rate {
   claim is_right_rate(result, self, taxed_windows)
 
   var rate: Rate = 0

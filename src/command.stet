@@ -1,4 +1,5 @@
 // Reads the lines that players type.
+import ./computer { Level }
 import ./house { Bay, Job, has_next, parse_bay }
 import ./refusal { Refusal }
 import ./town { Action }
@@ -32,6 +33,9 @@ pub fn parse(line: [u8]) -> Command? fails Refusal {
 
 fn parse_action(words: [Str]) -> Action fails Refusal {
   match words {
+    ["invite"] => :invite(:easy)
+    ["invite", level] => :invite(parse_level(level))
+    ["dismiss", name] => :dismiss(parse_name(name))
     ["start"] => :start
     ["look"] => :ask(:look)
     ["scores"] => :ask(:scores)
@@ -48,6 +52,10 @@ fn parse_action(words: [Str]) -> Action fails Refusal {
     ["done"] => :play(:done)
     else => fail Refusal { reason: "That isn't a command. `help` lists them." }
   }
+}
+
+fn parse_level(word: Str) -> Level fails Refusal {
+  Level.from_name(word) else fail Refusal { reason: "Say `invite easy` or `invite hard`." }
 }
 
 fn parse_cards(words: [Str]) -> List<Int> fails Refusal {

@@ -4,6 +4,14 @@ expect parse("") is none
 expect parse("join abcdefghijklm") fails Refusal { .. }
 expect parse("join a\rb:") fails Refusal { .. }
 
+expect parse(each("invite", "invite easy")) == :in_town(:invite(:easy))
+expect parse("Invite HARD") == :in_town(:invite(:hard))
+expect parse("dismiss Wren") == :in_town(:dismiss("wren"))
+
+expect parse(
+  each("invite clever", "invite hard easy", "dismiss", "dismiss a\u{1b}b")
+) fails Refusal { .. }
+
 expect parse("levy 1, 3, 7") == :in_town(:play(:levy([1, 3, 7])))
 expect parse("brick n1 w6") == :in_town(:play(:order([:brick(0), :brick(23)])))
 expect parse("merge e3+e2+e1") == :in_town(:play(:order([:merge(6), :merge(7)])))

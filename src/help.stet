@@ -14,6 +14,10 @@ pub const greeting: Text = """
 pub const commands: Text = """
   join NAME [TOWN]   Move to a town. It's london unless you name another.
   rejoin TOWN KEY    Take your seat back after being cut off, or see who won.
+  invite [easy|hard] Add a computer player. An easy one, which is the default,
+                     levies 1 3 7 and thinks one job ahead. A hard one weighs
+                     every tax that it could levy, and thinks three jobs ahead.
+  dismiss NAME       Send a computer player away.
   start              Start a game with everyone in town.
   look               See where the game stands.
   house [NAME]       See a house's plan and its daylight.

@@ -9,6 +9,8 @@ fn with_server(scenario: fn()) {
   scenarios.run(main, settings: ["--listen", "127.0.0.1:8090"], scenario)
 }
 
+const invite_hint = "Or say `invite easy` or `invite hard` to add a computer player.\n"
+
 test "players in a town see each other come and go, and other towns don't" with scenarios {
   with_server(() => {
     expect receive("ann").starts_with("THE WINDOW TAX\n")
@@ -19,7 +21,7 @@ test "players in a town see each other come and go, and other towns don't" with 
     _ = send("bob", "join bob")
     expect receive("ann") == "bob moves to london. In town: ann, bob. Say `start` to play.\n"
     close("bob")
-    expect receive("ann") == "bob leaves. In town: ann. Waiting for company.\n"
+    expect receive("ann") == "bob leaves. In town: ann. Waiting for company.\n{invite_hint}"
     expect receive("cat") == ""
   })
 }
@@ -236,7 +238,7 @@ test "the game waits two minutes for a player who has left, and then not at all"
       expect send("bob", "done").contains("== The bills for {year} ==")
     }
 
-    expect send("bob", "look") == "In town: bob. Waiting for company.\n"
+    expect send("bob", "look") == "In town: bob. Waiting for company.\n{invite_hint}"
   })
 }
 
@@ -535,5 +537,75 @@ test "a late `done` is refused in the same words before the next tax is levied" 
   with_server(() => {
     let_ann_run_out_of_time()
     expect send("ann", "done\ndone") == "{too_late}! Wait until the tax is levied.\n"
+  })
+}
+
+test "someone who is alone is told about `invite`, and can invite and dismiss" with scenarios {
+  with_server(() => {
+    expect send("ann", "join ann bath").ends_with(invite_hint)
+    expect send("ann", "invite hard")
+      == "wren (hard) moves to bath. In town: ann, wren (hard). Say `start` to play.\n"
+    expect send("bob", "join bob bath").contains("In town: ann, wren (hard), bob.")
+    expect send("bob", "invite").starts_with("hooke (easy) moves to bath.")
+    _ = receive("ann")
+
+    news = "wren leaves. In town: ann, bob, hooke (easy). Say `start` to play.\n"
+    expect send("bob", "dismiss wren") == news and receive("ann") == news
+    expect send("ann", "invite").contains("In town: ann, bob, hooke (easy), wren (easy).")
+    help = send("ann", "help")
+    expect help.contains("invite [easy|hard]") and help.contains("dismiss NAME")
+  })
+}
+
+test "a computer player's name is its own, and it comes and goes only between games"
+    with scenarios {
+  with_server(() => {
+    _ = send("wren", "join wren")
+    expect send("wren", "invite").starts_with("hooke (easy) moves to london.")
+    expect send("wren", "invite clever") == "! Say `invite easy` or `invite hard`.\n"
+    for name in ["wren", "swift"] {
+      expect send("wren", "dismiss {name}") == "! No computer player here is called {name}.\n"
+    }
+
+    expect send("other", "join hooke").ends_with("! That name is taken.\n")
+    _ = send("wren", "start")
+    expect send("wren", "invite\ndismiss hooke") == "! The game has already started.\n".repeat(2)
+  })
+}
+
+test "a person who joins a full town takes the last computer player's place" with scenarios {
+  with_server(() => {
+    _ = send("ann", "join ann\n{"invite\n".repeat(5)}")
+    expect send("ann", "invite") == "! That town is full.\n"
+    expect send("other", "join {each("ann", "locke")}").ends_with("! That name is taken.\n")
+    four = "In town: ann, wren (easy), hooke (easy), pepys (easy), defoe (easy)"
+    expect send("ann", "look") == "{four}, locke (easy). Say `start` to play.\n"
+
+    news = "locke leaves. {four}. Say `start` to play.\n"
+      + "bob moves to london. {four}, bob. Say `start` to play.\n"
+    expect send("bob", "join bob").ends_with(news) and receive("ann") == news
+  })
+}
+
+test "when people join and invite at once, there are six seats, and people get them"
+    with scenarios {
+  with_server(() => {
+    simulate(only: [], () => {
+      _ = tasks.map_index(4, i => send("guest{i}", "join guest{i}\ninvite\ninvite hard"))
+      _ = receive("guest0")
+      roll = send("guest0", "look")
+      expect roll.count("guest") == 4 and roll.count("(") == 2
+    })
+  })
+}
+
+test "computer players leave with the last person" with scenarios {
+  with_server(() => {
+    _ = send("ann", "join ann bath\ninvite")
+    _ = send("bob", "join bob bath")
+    _ = send("ann", "quit")
+    expect receive("bob") == "ann leaves. In town: wren (easy), bob. Say `start` to play.\n"
+    _ = send("bob", "quit")
+    expect send("ann2", "join ann bath").contains("In town: ann. Waiting for company.")
   })
 }

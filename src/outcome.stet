@@ -7,12 +7,12 @@ const keeping_time = 10m  // How long a result is kept for a player who has no s
 
 pub type Outcome {
   pub readonly game: Game,
-  pub readonly keys: List<Text>,  // in the order of the game's players
+  pub readonly keys: List<Text?>,  // in the order of the game's players. A computer has none.
   pub readonly ended: MonotonicTime,
 }
   claim @game.is_over() and @keys.size == @game.players.size
 
-pub fn Outcome.new(take game: Game, take keys: List<Text>, ended: MonotonicTime) -> Outcome {
+pub fn Outcome.new(take game: Game, take keys: List<Text?>, ended: MonotonicTime) -> Outcome {
   proved require game.is_over(), keys.size == game.players.size
 
   Outcome { game, keys, ended }
@@ -22,7 +22,11 @@ pub fn Outcome.is_recent(self, now: MonotonicTime) -> Bool { now - @ended < keep
 
 // Returns the place in the game of the player who had this key.
 pub fn Outcome.player_with(self, key: Str) -> Int? {
-  claim if result is some(player) { @keys.get(player) == key } else { not @keys.has(key) }
+  claim if result is some(player) {
+    0 <= player < @keys.size and @keys[player] == key
+  } else {
+    not @keys.has(key)
+  }
 
-  @keys.find_where(each => sha256.constant_time_eq(each, key))
+  @keys.find_where(each => each is some(own) and sha256.constant_time_eq(own, key))
 }

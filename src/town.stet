@@ -3,6 +3,7 @@
 import codec
 import sha256
 import ./briefing { Question }
+import ./computer { Level }
 import ./deal
 import ./game { Game, is_private_to, turns_taken, unfinished_draft, game_can_go_on }
 import ./house { Job }
@@ -21,14 +22,14 @@ pub type ClientId = Int
 pub data Message { to: ClientId, text: Text }
 
 pub type Move = levy(cards: List<Int>) | order(List<Job>) | undo | done
-pub type Action = start | ask(Question) | play(Move)
+pub type Action = invite(Level) | dismiss(name: Text) | start | ask(Question) | play(Move)
 
 // A player who leaves during a game keeps their seat until it ends.
-type Presence = here(ClientId) | away(since: MonotonicTime)
+type Presence = here(ClientId) | away(since: MonotonicTime) | computer(Level)
 
 data Seat {
   name: Text,
-  key: Text,
+  key: Text?,  // A computer player has none.
   presence: Presence,
   // When this game last stopped waiting for their remodeling, unless they've said `done` since.
   cut_short: MonotonicTime? = none,
@@ -107,7 +108,7 @@ spec fn keeps_seats(before: Town, after: Town) -> Bool {
 spec fn keeps_result(before: Town, after: Town) -> Bool {
   is_unchanged = identical(after.outcome, before.outcome)
   if before.game is none or after.game is not none { return is_unchanged }
-  (is_unchanged and every seat in before.seats { seat.presence is :away(_) })
+  (is_unchanged and every seat in before.seats { seat.presence is not :here(_) })
     or (after.outcome is some(outcome) and is_result_for(before.seats, outcome))
 }
 
@@ -130,9 +131,17 @@ fn Seat.is_abandoned(self, now: MonotonicTime) -> Bool {
   @presence is :away(since) and now - since >= absence_limit
 }
 
+fn Seat.is_computer(self) -> Bool { @presence is :computer(_) }
+
+fn Seat.name_and_level(self) -> Text {
+  if @presence is :computer(level) { "{@name} ({level.name})" } else { @name }
+}
+
 pub fn Town.has_anyone_here(self) -> Bool { @seats.any(seat => seat.presence is :here(_)) }
 
-fn Town.is_deserted(self, now: MonotonicTime) -> Bool { @seats.all(seat => seat.is_abandoned(now)) }
+fn Town.is_deserted(self, now: MonotonicTime) -> Bool {
+  @seats.all(seat => seat.is_computer() or seat.is_abandoned(now))
+}
 
 // Whether there's nothing left that anyone could come back for.
 pub fn Town.can_close(self, now: MonotonicTime) -> Bool {
@@ -147,18 +156,67 @@ pub fn Town.join(edit self, client: ClientId, name: Str) fails Refusal {
     fail Refusal { reason: "That town is in a game. Try `join NAME TOWN`." }
   }
 
-  if @seats.size >= max_players { fail Refusal { reason: "That town is full." } }
-  if @seats.any(seat => seat.name == name) { fail Refusal { reason: "That name is taken." } }
+  if @seats.count(seat => not seat.is_computer()) >= max_players { fail town_is_full() }
+  if @has_player_called(name) { fail Refusal { reason: "That name is taken." } }
+
+  var news = List<Text>()
+  if @seats.size >= max_players
+      and @seats.find_last_where(seat => seat.is_computer()) is some(last) {
+    news.push(@unseat(last))
+  }
+
   key = codec.hex(Random.bytes(16))
   @seats.push(Seat { name, key, presence: :here(client) })
   @tell(@seats.size - 1, "If you're cut off during a game, come back with: rejoin {@name} {key}")
-  @tell_all("{name} moves to {@name}. {@roll_call()}")
+  news.push(@arrival())
+  for line in news { @tell_all(line) }
+}
+
+fn town_is_full() -> Refusal { Refusal { reason: "That town is full." } }
+
+fn Town.has_player_called(self, name: Str) -> Bool { @seats.any(seat => seat.name == name) }
+
+// Returns the news that the last seat has just been taken.
+fn Town.arrival(self) -> Text {
+  "{@seats[@seats.size - 1].name_and_level()} moves to {@name}. {@roll_call()}"
+}
+
+// Removes a seat between games, and returns the news of it.
+fn Town.unseat(edit self, seat: Int) -> Text {
+  require @game is none
+
+  left = @seats.remove(seat)
+  "{left.name} leaves. {@roll_call()}"
+}
+
+fn Town.invite(edit self, level: Level) fails Refusal {
+  @check_is_between_games()
+  if @seats.size >= max_players { fail town_is_full() }
+  name = computer.names.first_where(name => not @has_player_called(name))
+    else panic("there's a name for each seat")
+  @seats.push(Seat { name, key: none, presence: :computer(level) })
+  @tell_all(@arrival())
+}
+
+fn Town.dismiss(edit self, name: Str) fails Refusal {
+  @check_is_between_games()
+  seat = @seats.find_where(seat => seat.is_computer() and seat.name == name)
+    else fail Refusal { reason: "No computer player here is called {name}." }
+  news = @unseat(seat)
+  @tell_all(news)
+}
+
+// Between games, computer players stay only as long as a person does.
+fn Town.send_computers_home_if_alone(edit self) {
+  require @game is none
+
+  if not @has_anyone_here() { @seats.clear() }
 }
 
 pub data NoSuchSeat {}
 
 fn Town.seat_with(self, key: Str) -> Int? {
-  @seats.find_where(seat => sha256.constant_time_eq(seat.key, key))
+  @seats.find_where(seat => seat.key is some(own) and sha256.constant_time_eq(own, key))
 }
 
 // Returns the final scores, if this is the key of one of their players who no longer has a seat.
@@ -202,8 +260,9 @@ pub fn Town.leave(edit self, client: ClientId) {
 
   seat = @seat_of(client)
   if @game is none {
-    left = @seats.remove(seat)
-    @tell_all("{left.name} leaves. {@roll_call()}")
+    news = @unseat(seat)
+    @tell_all(news)
+    @send_computers_home_if_alone()
   } else {
     @seats[seat].presence = :away(Clock.monotonic())
     @tell_all("{@seats[seat].name} has gone away.")
@@ -232,6 +291,8 @@ pub fn Town.act(edit self, client: ClientId, action: Action) fails Refusal {
 
   seat = @seat_of(client)
   match action {
+    :invite(level) => @invite(level)
+    :dismiss(name) => @dismiss(name)
     :start => @start()
     :ask(:look) => @tell(seat, @situation(seat))
     :ask(question) => @tell(seat, @answer(seat, question))
@@ -251,7 +312,8 @@ fn Town.answer(self, seat: Int, question: Question) -> Text fails Refusal {
   if @game is some(game) { return briefing.answer(game, seat, question) }
   if question is :forecast(_) { fail not_started() }
   outcome = @outcome else fail not_started()
-  player = outcome.player_with(@seats[seat].key) else fail not_started()
+  key = @seats[seat].key else panic("a computer player asks no questions")
+  player = outcome.player_with(key) else fail not_started()
   briefing.answer(outcome.game, player, question)
 }
 
@@ -259,8 +321,12 @@ fn not_started() -> Refusal {
   Refusal { reason: "The game hasn't started. Anyone can say `start`." }
 }
 
-fn Town.start(edit self) fails Refusal {
+fn Town.check_is_between_games(self) fails Refusal {
   if @game is not none { fail Refusal { reason: "The game has already started." } }
+}
+
+fn Town.start(edit self) fails Refusal {
+  @check_is_between_games()
   if @seats.size < min_players {
     fail Refusal { reason: "A game needs at least two players." }
   }
@@ -349,7 +415,8 @@ fn Town.begin_turn(edit self) {
     @tell_all(briefing.situation(game, 0))
     @outcome = Frozen.of(Outcome(game, @seats.map(seat => seat.key), Clock.monotonic()))
     @game = none
-    @seats.retain(seat => seat.presence is :here(_))
+    @seats.retain(seat => seat.presence is not :away(_))
+    @send_computers_home_if_alone()
     for edit seat in @seats { seat.cut_short = none }
   }
 
@@ -444,8 +511,13 @@ fn Town.seat_of(self, client: ClientId) -> Int {
 }
 
 fn Town.roll_call(self) -> Text {
-  next = if @seats.size < min_players { "Waiting for company." } else { "Say `start` to play." }
-  "In town: {@seats.map(seat => seat.name).join(", ")}. {next}"
+  next = if @seats.size < min_players {
+    "Waiting for company.\nOr say `invite easy` or `invite hard` to add a computer player."
+  } else {
+    "Say `start` to play."
+  }
+
+  "In town: {@seats.map(seat => seat.name_and_level()).join(", ")}. {next}"
 }
 
 fn Town.tell(edit self, seat: Int, text: Str) {

@@ -108,7 +108,7 @@ test "a `done` counts unless it's the first within ten seconds of being cut shor
 ) {
   var witness = Witness { town: Town("bath", 0, if has_short_turns { 4s } else { 5m }) }
   for who, name in names { witness.town.join(who, name) }
-  witness.keys = witness.town.seats.map(seat => seat.key)
+  witness.keys = witness.town.seats.filter_map(seat => seat.key)
   witness.take_step(:start)
   for _ in 0..years_played {
     for step in [Step.levy, :done(0), :done(1), :done(2)] { witness.take_step(step) }

@@ -609,3 +609,102 @@ test "computer players leave with the last person" with scenarios {
     expect send("ann2", "join ann bath").contains("In town: ann. Waiting for company.")
   })
 }
+
+test "one person plays a whole game against a computer player, which stays in the result"
+    with scenarios {
+  with_server(() => {
+    _ = send("ann", "join ann bath\ninvite hard")
+    var heard = send("ann", "start")
+    for year in 1696..=1701 {
+      if year % 2 == 0 { heard = send("ann", "levy 1 3 7") }
+      expect heard.contains(
+        "{year - 1695} of 6: {if year % 2 == 0 { "ann" } else { "wren" }}'s tax =="
+      )
+      expect heard.ends_with("wren is done. Waiting for ann.\n")
+      heard = send("ann", "done")
+      expect heard.contains("== The bills for {year} ==") and not heard.contains("can't wait")
+    }
+
+    expect heard.contains("wren wins!")
+    expect heard.ends_with("In town: ann, wren (hard). Say `start` to play.\n")
+    questions = "scores\nbill wren\nhouse wren"
+    answers = send("ann", questions)
+    expect answers.starts_with("{final_scores(heard)}wren's bill for 1701:\n")
+    expect answers.contains("wren's house, with")
+    expect send("ann", "dismiss wren").starts_with("wren leaves.")
+    expect send("ann", questions) == answers
+    expect send("ann", "start") == "! A game needs at least two players.\n"
+  })
+}
+
+test "a computer player that arrived first levies as soon as the game starts" with scenarios {
+  with_server(() => {
+    _ = send("ann", "join ann\ninvite")
+    _ = send("bob", "join bob")
+    close("ann")
+    heard = send("bob", "start")
+    expect heard.contains("wren's tax ==") and heard.ends_with("wren is done. Waiting for bob.\n")
+  })
+}
+
+// In 1696 ann types `orders`, and then her time runs out. Returns wren's line in the bills.
+fn wrens_jobs(level: Str, orders: Str) -> Text {
+  var jobs = ""
+  with Random = FakeRandom {} {
+    with_server(() => {
+      _ = send("ann", "join ann\ninvite {level}\nstart")
+      dealt = send("ann", "house wren")
+      expect send("ann", "levy 1 3 7").ends_with("wren is done. Waiting for ann.\n")
+      _ = send("ann", orders)
+      expect send("ann", "house wren") == dealt
+      expect send("ann", "bill wren") == "! No bills have been sent yet.\n"
+
+      wait(301s)
+      heard = receive("ann")
+      expect heard.contains("== 1697, year 2 of 6: wren's tax ==")
+      wait(1s)
+      expect send("ann", "done") == too_late
+      jobs = heard.lines().first_where(line => line.starts_with("wren: ")) else panic("{heard}")
+    })
+  }
+
+  jobs
+}
+
+test "a computer player's jobs are secret, and are the same whatever a person orders"
+    with scenarios {
+  level = each("easy", "hard")
+  jobs = wrens_jobs(level, "look")
+  expect jobs != "wren: no work."
+  expect wrens_jobs(level, "brick n1\nopen n1\nopen s1\nbrick s1\nundo") == jobs
+}
+
+test "a game against a computer player waits two minutes for its one person" with scenarios {
+  with_server(() => {
+    rejoin = rejoin_line(send("ann", "join ann bath\ninvite\nstart\nlevy 1 3 7\ndone"))
+    _ = send("ann", "open n1\nbrick n1")
+    close("ann")
+    if each(false, true) {
+      wait(1m)
+      heard = send("ann2", rejoin)
+      expect heard.contains("== 1697, year 2 of 6") and heard.contains("brick n1 (")
+    } else {
+      wait(3m)
+      expect send("ann2", rejoin).ends_with(no_seat)
+      expect send("ann3", "join ann bath").contains("In town: ann. Waiting for company.")
+    }
+  })
+}
+
+test "a last year that its one person leaves is finished, and the computer player goes home"
+    with scenarios {
+  with_server(() => {
+    rejoin = rejoin_line(send("ann", "join ann bath\ninvite hard\nstart"))
+    for _ in 0..2 { _ = send("ann", "levy 1 3 7\ndone\ndone") }
+    expect send("ann", "levy 1 3 7\ndone").contains("year 6 of 6: wren's tax")
+    close("ann")
+    wait(125s)
+    expect send("ann2", rejoin).ends_with("wren wins!\n")
+    expect send("ann2", "join ann bath").contains("In town: ann. Waiting for company.")
+  })
+}

@@ -561,3 +561,13 @@ test "a new town displaces just the one that a plain list says, whoever comes an
       == county.towns.map(listing => copy listing.name).sorted()
   }
 }
+
+test "computer players don't keep a full server from displacing their town" {
+  var state = State { turn_time: 5m, max_towns: 1 }, tx = Tx.for_test()
+  ann = state.seat(edit tx, "ann", "bath")
+  for line in ["invite", "start"] { expect state.type_line(ann, line) is none }
+  expect state.seat(edit tx, "cat", "york") fails Refusal { .. }
+  state.disconnect(edit tx, ann)
+  _ = state.seat(edit tx, "cat", "york")
+  expect state.towns.keys() == ["york"]
+}

@@ -299,6 +299,8 @@ pub fn Town.act(edit self, client: ClientId, action: Action) fails Refusal {
     :play(:done) => @say_done(seat)
     :play(move) => @play(seat, move)
   }
+
+  if action is :start | :play(:levy(_) | :done) { @play_computers() }
 }
 
 // Between games, a question is about the last one, for those who played in it.
@@ -402,6 +404,26 @@ fn Town.play(edit self, seat: Int, move: Move) fails Refusal {
   }
 }
 
+// Returns a computer player that the game is waiting for.
+fn Town.computer_to_move(self) -> (Int, Level)? {
+  game = try @game
+  for index, seat in @seats {
+    if seat.presence is :computer(level) and game.is_waiting_for(index) { return (index, level) }
+  }
+
+  none
+}
+
+// Computer players move as soon as they may, in the change that gave them the turn. So their time
+// never runs out, however busy the server is, and they remodel before any person has.
+fn Town.play_computers(edit self) {
+  while @computer_to_move() is some((seat, level)) and @game is some(game) {
+    for move in computer.moves(level, game, seat) {
+      @play(seat, move) catch _ { panic("the game refused a computer player's move") }
+    }
+  }
+}
+
 fn Town.send_bills(edit self) {
   game = @game else panic("there's no game")
   past = game.last_year else panic("no year has ended")
@@ -498,6 +520,8 @@ pub fn Town.tick(edit self, now: MonotonicTime) {
     @play(seat, if is_assessing { :levy(copy deal.default_cards) } else { :done }) catch _ {
       panic("the game refused the move that it was waiting for")
     }
+
+    @play_computers()
   }
 
   if @needs_reminder(now) and @game is some(game) {

@@ -177,9 +177,46 @@ pub fn Estimator.after(self, take trial: Trial, job: Job) -> Trial {
   trial
 }
 
+// What a trial's net depends on.
+pub type Standing { before_tax: Int, taxed_windows: Int }
+
+pub inline fn Estimator.standing(self, trial: Trial) -> Standing {
+  Standing {
+    before_tax: trial.glow.sum(light => Int(min(light, full_light))) - trial.builder,
+    taxed_windows: @shelter.taxed_windows(@counting, trial.openings),
+  }
+}
+
 // Returns the year's daylight, less tax and builder.
 pub fn Estimator.net(self, trial: Trial) -> Int {
-  trial.glow.sum(light => Int(min(light, full_light)))
-    - @tax_on[@shelter.taxed_windows(@counting, trial.openings)]
-    - trial.builder
+  standing = @standing(trial)
+  standing.before_tax - @tax_on[standing.taxed_windows]
+}
+
+// The most that a job could do for a house, whatever other jobs came before it.
+pub type Hope { gain: Int, windows_saved: Int }
+
+pub fn Estimator.hope_of(self, job: Job) -> Hope {
+  // A job can at best rid the house of tax on the windows that it touches.
+  (light, windows_saved) = match job {
+    :brick(_) => (0, 1)
+    :merge(_) => (0, 2)
+    :open(bay) => (@most_light_from(bay), if @counting is :neighbors | :rooms { 2 } else { 0 })
+  }
+
+  Hope { gain: light - price(job), windows_saved }
+}
+
+// Halving rounds down, so what an opening adds depends on the light that its room already has.
+fn Estimator.most_light_from(self, bay: Bay) -> Int {
+  totals = @spread[room_of(bay)].map(glow => glow.sum(light => Int(light)))
+  added = sunlight(wall_of(bay))
+  var most = 0
+  for had in 0..totals.size - added { most = max(most, totals[had + added] - totals[had]) }
+  most
+}
+
+// Returns at least the net after the job, and is much quicker to work out.
+pub inline fn Estimator.net_at_best(self, standing: Standing, hope: Hope) -> Int {
+  standing.before_tax + hope.gain - @tax_on[max(standing.taxed_windows - hope.windows_saved, 0)]
 }

@@ -22,7 +22,9 @@ test "an estimate is what the real accounts give, after each job" (
     }
 
     expect is_possible
+    at_best = estimator.net_at_best(estimator.standing(trial), estimator.hope_of(job))
     trial = estimator.after(trial, job)
+    expect estimator.net(trial) <= at_best
     builder += price(job)
     net = account(levied, Draft(home)).net()
     expect estimator.net(trial) == net - builder
@@ -48,6 +50,21 @@ test "taxed windows are counted as a bill counts them, in houses that are much r
       expect Shelter(home.plan, exemptions).taxed_windows(counting, Openings(home))
         == Tax { counting, brackets: [], exemptions }.bill(home).taxed_windows
     }
+  }
+}
+
+test "no job does better than was hoped, in houses that are much remodeled" (seed: u64) {
+  var rng = random.new(seed)
+  levied = Tax.of(deal.hand(edit rng)[1..])
+  estimator = Estimator(levied, deal.new_house(edit rng))
+  var trial = estimator.untouched
+  for _ in 0..300 {
+    bay = rng.below(bay_count)
+    job = [Job.brick(bay), :open(bay), :merge(bay)][rng.below(3)]
+    if not trial.can_do(job) { continue }
+    at_best = estimator.net_at_best(estimator.standing(trial), estimator.hope_of(job))
+    trial = estimator.after(trial, job)
+    expect estimator.net(trial) <= at_best
   }
 }
 

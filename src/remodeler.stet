@@ -58,19 +58,23 @@ fn is_merged(home: House, bay: Int) -> Bool {
 // Tries each choice of up to three of these jobs, in the order that they're listed.
 fn best_three(estimator: Estimator, jobs: [Job]) -> List<Job> {
   untouched = estimator.untouched
+  hopes = jobs.map(job => estimator.hope_of(job))
   var best = List<Job>(), best_net = estimator.net(untouched)
   for first_at, first in jobs {
     if not untouched.can_do(first) { continue }
     one = estimator.after(untouched, first)
     if estimator.net(one) > best_net { (best, best_net) = ([first], estimator.net(one)) }
 
-    later = jobs[first_at + 1..]
-    for second_at, second in later {
+    for second_at in first_at + 1..jobs.size {
+      second = jobs[second_at]
       if not one.can_do(second) { continue }
       two = estimator.after(one, second)
       if estimator.net(two) > best_net { (best, best_net) = ([first, second], estimator.net(two)) }
 
-      for third in later[second_at + 1..] {
+      standing = estimator.standing(two)
+      for third_at in second_at + 1..jobs.size {
+        if estimator.net_at_best(standing, hopes[third_at]) <= best_net { continue }
+        third = jobs[third_at]
         if not two.can_do(third) { continue }
         net = estimator.net(estimator.after(two, third))
         if net > best_net { (best, best_net) = ([first, second, third], net) }

@@ -16,6 +16,7 @@ pub const options: listener.Options = listener.Options {
   idle_timeout: 10m,
   read_timeout: 10m,
   shutdown_timeout: 4s,
+  queues_new_callers: false,  // Or visitors who keep the server busy would shut everyone else out.
   memory_per_connection: 128 << 10,
   limits: tasks.Limits { cpu: :per_slice(10s), memory: 8 << 20 },
 }

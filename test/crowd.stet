@@ -2,7 +2,7 @@
 // since work takes no time there, and its tasks don't queue for the core as real ones do.
 import net
 import tasks
-import ./harness { Player, connect, found_town, start_game, with_server }
+import ./harness { Player, check_turns, connect, found_town, start_game, with_server }
 
 const turn_time = 5s
 
@@ -55,22 +55,6 @@ fn check_is_full(port: net.Port) {
   _ = ann.read_to("No seat has that key.")
 }
 
-// Starts a game in which nobody moves, and times a turn of each kind: to levy, and to remodel.
-fn check_turns(edit player: Player) {
-  asked = Clock.monotonic()
-  player.say("start")
-  _ = player.read_to("This turn ends in")
-  for turn in 1..=2 {
-    began = Clock.monotonic()
-    _ = player.read_to("This turn ends in")
-    took = Clock.monotonic() - began
-    if took > turn_time + max_overrun { panic("a turn of {turn_time} lasted {took}") }
-
-    // `began` can be late, since it's when the news arrived, but `asked` can't.
-    if Clock.monotonic() - asked < turn_time * turn { panic("turn {turn} ended early") }
-  }
-}
-
 fn main() {
   with_server(["--turn-seconds", "{turn_time.seconds()}"], port => {
     // The watched towns are founded at intervals, so that they're spread among the others.
@@ -90,7 +74,7 @@ fn main() {
     tasks.cancel_when(
       () => tasks.each(edit watched, (_, players) => {
         _ = tasks.sleep(1ms * Random.below(turn_time.ms()))
-        check_turns(edit players[0])
+        check_turns(edit players[0], turn_time, max_overrun)
       }),
       () => tasks.cancel_when(
         () => tasks.each_index(busy.size, index => pester(busy[index])),

@@ -52,6 +52,22 @@ pub fn Player.read_to(edit self, marker: Str) -> Text {
   }
 }
 
+// Starts a game in which nobody moves, and times a turn of each kind: to levy, and to remodel.
+pub fn check_turns(edit player: Player, turn_time: Duration, max_overrun: Duration) {
+  asked = Clock.monotonic()
+  player.say("start")
+  _ = player.read_to("This turn ends in")
+  for turn in 1..=2 {
+    began = Clock.monotonic()
+    _ = player.read_to("This turn ends in")
+    took = Clock.monotonic() - began
+    if took > turn_time + max_overrun { panic("a turn of {turn_time} lasted {took}") }
+
+    // `began` can be late, since it's when the news arrived, but `asked` can't.
+    if Clock.monotonic() - asked < turn_time * turn { panic("turn {turn} ended early") }
+  }
+}
+
 pub fn with_server<E>(flags: List<Text>, script: fn(net.Port) fails E) {
   program = Env.get("PROGRAM") else panic("PROGRAM isn't set")
   port = settings.port("PORT") else panic("PORT isn't set")

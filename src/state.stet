@@ -6,7 +6,6 @@ import ./refusal { Refusal }
 import ./town { Action, ClientId, NoSuchSeat, Town }
 
 const max_outbox_size = 64 << 10  // A client that falls further behind than this is disconnected.
-const max_ticks_at_once = 1000    // Each has a task, which needs memory.
 const output_added = tasks.Notify.new()
 
 pub shared port Shared = SharedState<State>
@@ -135,18 +134,36 @@ fn State.tick(edit self, edit tx: Tx, town: Str) {
   @take_census(town)
 }
 
+// A tick takes far longer if it sets computer players thinking, and a visitor can leave thousands
+// of such games to run out of time together. So each kind of town has its own clock, which doesn't
+// wait for the others' ticks.
+table Kind          | max_ticks_at_once: Int {
+  without_computers | 1000  // Each has a task, which needs memory.
+  with_computers    | 100   // Other clocks wait while a batch of these runs.
+  left_to_computers | 100
+}
+
+fn kind_of(town: Town) -> Kind {
+  if not town.has_computers() { return :without_computers }
+  if town.has_anyone_here() { :with_computers } else { :left_to_computers }
+}
+
 // Ends overdue turns and closes deserted towns, until the server stops.
 pub fn keep_time() {
+  tasks.each_index(Kind.all.size, index => keep_time_in(Kind.all[index]))
+}
+
+fn keep_time_in(kind: Kind) {
   while tasks.sleep(1s) is :woke {
     now = Clock.monotonic()
     due = shared_state.read(
       Shared,
-      state => state.towns.keys_where((_, town) => town.needs_tick(now)),
+      state => state.towns.keys_where((_, town) => town.needs_tick(now) and kind_of(town) == kind),
     )
 
     // An isolated call waits its turn behind every busy connection. If these were made one after
     // another, a crowded server's turns would run over by minutes.
-    tasks.each_index(due.size, max_tasks: max_ticks_at_once, index => tick_town(due[index]))
+    tasks.each_index(due.size, max_tasks: kind.max_ticks_at_once, index => tick_town(due[index]))
   }
 }
 

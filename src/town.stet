@@ -139,6 +139,8 @@ fn Seat.name_and_level(self) -> Text {
 
 pub fn Town.has_anyone_here(self) -> Bool { @seats.any(seat => seat.presence is :here(_)) }
 
+pub fn Town.has_computers(self) -> Bool { @seats.any(seat => seat.is_computer()) }
+
 fn Town.is_deserted(self, now: MonotonicTime) -> Bool {
   @seats.all(seat => seat.is_computer() or seat.is_abandoned(now))
 }

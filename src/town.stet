@@ -336,7 +336,7 @@ fn Town.start(edit self) fails Refusal {
   }
 
   game = Game(@seats.map(seat => seat.name), u64(Random.below(Int.max_value())))
-  for seat in 0..@seats.size { @tell(seat, briefing.answer(game, seat, :house(none))) }
+  for seat in @listeners() { @tell(seat, briefing.answer(game, seat, :house(none))) }
   @game = game
   @begin_turn()
 }
@@ -429,7 +429,7 @@ fn Town.play_computers(edit self) {
 fn Town.send_bills(edit self) {
   game = @game else panic("there's no game")
   past = game.last_year else panic("no year has ended")
-  for seat in 0..@seats.size { @tell(seat, briefing.year_in_review(game, seat, past)) }
+  for seat in @listeners() { @tell(seat, briefing.year_in_review(game, seat, past)) }
 }
 
 // Tells everyone what happens next. After the last year, the town is ready for another game.
@@ -446,7 +446,7 @@ fn Town.begin_turn(edit self) {
 
   @deadline = Clock.monotonic() + @turn_time
   @has_reminded = @turn_time <= reminder_time
-  for seat in 0..@seats.size { @tell(seat, @situation(seat)) }
+  for seat in @listeners() { @tell(seat, @situation(seat)) }
 }
 
 fn Town.situation(self, seat: Int) -> Text {
@@ -544,6 +544,11 @@ fn Town.roll_call(self) -> Text {
   }
 
   "In town: {@seats.map(seat => seat.name_and_level()).join(", ")}. {next}"
+}
+
+// Returns the seats that are worth writing a briefing for.
+fn Town.listeners(self) -> List<Int> {
+  List.filled_by(@seats.size, seat => seat).filter(seat => @seats[seat].presence is :here(_))
 }
 
 fn Town.tell(edit self, seat: Int, text: Str) {

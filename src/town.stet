@@ -280,6 +280,7 @@ pub fn Town.act(edit self, client: ClientId, action: Action) fails Refusal {
   // turn.
   claim every index, seat in old @seats {
     if seat.presence != :here(client)
+        and not seat.is_computer()
         and old @game is some(was)
         and unfinished_draft(was, index) is some(draft) {
       @game is some(now) and unfinished_draft(now, index) == draft
@@ -408,6 +409,8 @@ fn Town.play(edit self, seat: Int, move: Move) fails Refusal {
 
 // Returns a computer player that the game is waiting for.
 fn Town.computer_to_move(self) -> (Int, Level)? {
+  claim if result is some((seat, _)) { 0 <= seat < @seats.size and @seats[seat].is_computer() }
+
   game = try @game
   for index, seat in @seats {
     if seat.presence is :computer(level) and game.is_waiting_for(index) { return (index, level) }
@@ -416,11 +419,56 @@ fn Town.computer_to_move(self) -> (Int, Level)? {
   none
 }
 
+// Whether each person who had yet to move still has, with the same hand or draft.
+spec fn leaves_people_their_turns(before: Town, after: Town) -> Bool {
+  every index, seat in before.seats {
+    if not seat.is_computer() and before.game is some(was) and was.is_waiting_for(index) {
+      after.game is some(now)
+        and turns_taken(now) == turns_taken(was)
+        and now.is_waiting_for(index)
+        and now.view(index) == was.view(index)
+        and unfinished_draft(now, index) == unfinished_draft(was, index)
+    }
+  }
+}
+
+// Whether each person who was waiting for the tax still is, or now has their turn to remodel.
+spec fn leaves_people_their_year(before: Town, after: Town) -> Bool {
+  every index, seat in before.seats {
+    if not seat.is_computer() and before.game is some(was) and was.view(index) is :awaiting_tax {
+      after.game is some(now)
+        and now.years_played == was.years_played
+        and (now.view(index) is :awaiting_tax or unfinished_draft(now, index) is not none)
+    }
+  }
+}
+
+// What holds after any number of computer players' moves.
+spec fn is_computers_work(before: Town, after: Town) -> Bool {
+  leaves_people_their_turns(before, after)
+    and leaves_people_their_year(before, after)
+    and keeps_time(before, after)
+    and keeps_result(before, after)
+    and (after.deadline == before.deadline or is_one_turn_away(after.deadline, after.turn_time))
+    and if after.game is some(now) {
+      before.game is some(was)
+        and after.seats == before.seats
+        and (turns_taken(now) == turns_taken(was)
+          or is_one_turn_away(after.deadline, after.turn_time))
+    }
+}
+
 // Computer players move as soon as they may, in the change that gave them the turn. So their time
 // never runs out, however busy the server is, and they remodel before any person has.
 fn Town.play_computers(edit self) {
+  claim is_computers_work(old self, self)
+
   while @computer_to_move() is some((seat, level)) and @game is some(game) {
+    invariant is_computers_work(old self, self)
+
     for move in computer.moves(level, game, seat) {
+      invariant is_computers_work(old self, self)
+
       @play(seat, move) catch _ { panic("the game refused a computer player's move") }
     }
   }
@@ -480,7 +528,10 @@ pub fn Town.needs_tick(self, now: MonotonicTime) -> Bool {
 
 spec fn notes_cut_short(before: Town, after: Town, now: MonotonicTime) -> Bool {
   every seat in 0..before.seats.size {
-    if is_remodeling(before, seat) and before.game is some(was) and after.game is some(game) {
+    if not before.seats[seat].is_computer()
+        and is_remodeling(before, seat)
+        and before.game is some(was)
+        and after.game is some(game) {
       (is_remodeling(after, seat) and turns_taken(game) == turns_taken(was))
         or after.seats.get(seat)?.cut_short == now
     }
@@ -515,6 +566,7 @@ pub fn Town.tick(edit self, now: MonotonicTime) {
     invariant keeps_result(old self, self)
     invariant if @game is not none { old @game is not none and keeps_seats(old self, self) }
     invariant if now < old @deadline { keeps_waiting(old self, self) }
+    invariant notes_cut_short(old self, self, now)
 
     is_assessing = @game?.view(seat) is some(:assessing(_))
     if not is_assessing { @seats[seat].cut_short = now }

@@ -2,7 +2,7 @@
 // see, and its moves are then played as a person's are.
 import ./assessor
 import ./deal
-import ./game { Game }
+import ./game { Game, is_private_to }
 import ./remodeler
 import ./town { Move }
 
@@ -29,4 +29,13 @@ pub fn moves(level: Level, game: Game, seat: Int) -> List<Move> {
     ]
     :awaiting_tax | :over => []
   }
+}
+
+// Whatever another player has ordered or undone, a computer player makes the same moves. Nothing
+// calls this. It's here to be proved.
+pub fn moves_ignore_drafts(level: Level, before: Game, after: Game, owner: Int, seat: Int) -> Bool {
+  proved require is_private_to(owner, before, after), 0 <= seat < before.players.size, seat != owner
+  claim result
+
+  moves(level, after, seat) == moves(level, before, seat)
 }

@@ -5,7 +5,7 @@ import sha256
 import ./briefing { Question }
 import ./computer { Level }
 import ./deal
-import ./game { Game, is_private_to, turns_taken, unfinished_draft, game_can_go_on }
+import ./game { Game, is_private_to, next_to_move, turns_taken, unfinished_draft, game_can_go_on }
 import ./house { Job }
 import ./outcome { Outcome }
 import ./refusal { Refusal }
@@ -51,6 +51,12 @@ pub type Town {
     @seats.size == game.players.size
       and every index, seat in @seats { seat.name == game.players[index].name }
   }
+  // `rejoin` can't give a computer player's seat, since no key fits it.
+  claim every seat in @seats { (seat.key is none) == seat.is_computer() }
+  // Nobody is kept waiting for a computer player, and its turn can't run out.
+  claim every pub method { awaits_computer(old self) or not awaits_computer(self) }
+  // Between games, nobody has a seat unless a person is connected.
+  claim every pub method { is_held_by_nobody(old self) or not is_held_by_nobody(self) }
   // Nothing that a player does puts off the end of a turn. `tick` then ends it.
   claim every pub method { keeps_time(old self, self) }
   claim every pub method {
@@ -121,8 +127,25 @@ spec fn is_result_for(seats: [Seat], outcome: Outcome) -> Bool {
 // A finished game waits for nobody, so a town that kept one would never move on.
 spec fn is_stuck(town: Town) -> Bool { town.game is some(game) and game.is_over() }
 
+spec fn awaits_computer(town: Town) -> Bool {
+  town.game is some(game) and any index, seat in town.seats {
+    seat.presence is :computer(_) and game.is_waiting_for(index)
+  }
+}
+
+spec fn is_held_by_nobody(town: Town) -> Bool {
+  town.game is none
+    and not town.seats.is_empty()
+    and every seat in town.seats { seat.presence is not :here(_) }
+}
+
+// Whether every person still has their seat.
+spec fn keeps_people(before: Town, after: Town) -> Bool {
+  every seat in before.seats { seat.presence is :computer(_) or after.seats.has(seat) }
+}
+
 pub fn Town.new(name: Str, number: Int, turn_time: Duration) -> Town {
-  claim result.game is none and result.turn_time == turn_time
+  claim result.game is none and result.seats.is_empty() and result.turn_time == turn_time
 
   Town { name, number, turn_time, deadline: Clock.monotonic() }
 }
@@ -154,6 +177,8 @@ pub fn Town.can_close(self, now: MonotonicTime) -> Bool {
 pub fn Town.take_mail(edit self) -> List<Message> { replace(edit @mail, []) }
 
 pub fn Town.join(edit self, client: ClientId, name: Str) fails Refusal {
+  claim if fails { @seats == old @seats } else { keeps_people(old self, self) }
+
   if @game is not none {
     fail Refusal { reason: "That town is in a game. Try `join NAME TOWN`." }
   }
@@ -201,6 +226,8 @@ fn Town.invite(edit self, level: Level) fails Refusal {
 }
 
 fn Town.dismiss(edit self, name: Str) fails Refusal {
+  claim keeps_people(old self, self)
+
   @check_is_between_games()
   seat = @seats.find_where(seat => seat.is_computer() and seat.name == name)
     else fail Refusal { reason: "No computer player here is called {name}." }
@@ -410,6 +437,7 @@ fn Town.play(edit self, seat: Int, move: Move) fails Refusal {
 // Returns a computer player that the game is waiting for.
 fn Town.computer_to_move(self) -> (Int, Level)? {
   claim if result is some((seat, _)) { 0 <= seat < @seats.size and @seats[seat].is_computer() }
+  claim (result is not none) == awaits_computer(self)
 
   game = try @game
   for index, seat in @seats {
@@ -443,25 +471,30 @@ spec fn leaves_people_their_year(before: Town, after: Town) -> Bool {
   }
 }
 
-// What holds after any number of computer players' moves.
-spec fn is_computers_work(before: Town, after: Town) -> Bool {
-  leaves_people_their_turns(before, after)
-    and leaves_people_their_year(before, after)
-    and keeps_time(before, after)
+// What holds after any number of moves in one game, whoever makes them.
+spec fn is_played_on(before: Town, after: Town) -> Bool {
+  keeps_time(before, after)
     and keeps_result(before, after)
+    and (is_held_by_nobody(before) or not is_held_by_nobody(after))
     and (after.deadline == before.deadline or is_one_turn_away(after.deadline, after.turn_time))
     and if after.game is some(now) {
       before.game is some(was)
-        and after.seats == before.seats
         and (turns_taken(now) == turns_taken(was)
           or is_one_turn_away(after.deadline, after.turn_time))
     }
 }
 
+spec fn is_computers_work(before: Town, after: Town) -> Bool {
+  is_played_on(before, after)
+    and leaves_people_their_turns(before, after)
+    and leaves_people_their_year(before, after)
+    and (after.game is none or after.seats == before.seats)
+}
+
 // Computer players move as soon as they may, in the change that gave them the turn. So their time
 // never runs out, however busy the server is, and they remodel before any person has.
 fn Town.play_computers(edit self) {
-  claim is_computers_work(old self, self)
+  claim is_computers_work(old self, self) and not awaits_computer(self)
 
   while @computer_to_move() is some((seat, level)) and @game is some(game) {
     invariant is_computers_work(old self, self)
@@ -506,10 +539,26 @@ fn Town.situation(self, seat: Int) -> Text {
 // Returns a player whom the game has waited for long enough.
 fn Town.overdue_seat(self, now: MonotonicTime) -> Int? {
   claim if @game is some(game) and not game.is_over() and now >= @deadline { result is not none }
+  claim if @game is some(game)
+      and not game.is_over()
+      and not awaits_computer(self)
+      and has_lost_its_people(self, now) {
+    result is not none
+  }
 
   game = try @game
   proof game_can_go_on(game)
+  spec next = next_to_move(game)
+  prove if not game.is_over() and not awaits_computer(self) { not @seats[next].is_computer() }
+  prove if not game.is_over() and not awaits_computer(self) and has_lost_its_people(self, now) {
+    @seats[next].is_abandoned(now)
+  }
+
   for index, seat in @seats {
+    invariant every earlier in 0..index {
+      not (game.is_waiting_for(earlier) and (now >= @deadline or @seats[earlier].is_abandoned(now)))
+    }
+
     if game.is_waiting_for(index) and (now >= @deadline or seat.is_abandoned(now)) { return index }
   }
 
@@ -522,8 +571,21 @@ fn Town.needs_reminder(self, now: MonotonicTime) -> Bool {
 
 pub fn Town.needs_tick(self, now: MonotonicTime) -> Bool {
   claim if @game is not none and not is_stuck(self) and now >= @deadline { result }
+  claim if @game is not none
+      and not is_stuck(self)
+      and not awaits_computer(self)
+      and has_lost_its_people(self, now) {
+    result
+  }
 
   @can_close(now) or @needs_reminder(now) or @overdue_seat(now) is not none
+}
+
+// Whether every person has been away for two minutes.
+spec fn has_lost_its_people(town: Town, now: MonotonicTime) -> Bool {
+  every seat in town.seats {
+    seat.presence is :computer(_) or (seat.presence is :away(since) and now - since >= 2m)
+  }
 }
 
 spec fn notes_cut_short(before: Town, after: Town, now: MonotonicTime) -> Bool {
@@ -538,7 +600,25 @@ spec fn notes_cut_short(before: Town, after: Town, now: MonotonicTime) -> Bool {
   }
 }
 
-// Does whatever has fallen due. An overdue player's jobs so far are built.
+// An assessor levies the first cards, and a remodeler's jobs so far are built.
+fn Town.stop_waiting_for(edit self, seat: Int, now: MonotonicTime) {
+  claim is_played_on(old self, self)
+  claim old @game is not none and (@game is none or keeps_seats(old self, self))
+  claim (old @seats)[seat].presence is :here(_) or keeps_waiting(old self, self)
+  claim notes_cut_short(old self, self, now)
+  claim if @game is not none {
+    every index, was in old @seats { @seats[index] == was or @seats[index].cut_short == now }
+  }
+
+  is_assessing = @game?.view(seat) is some(:assessing(_))
+  if not is_assessing { @seats[seat].cut_short = now }
+  @tell_all("The town can't wait any longer for {@seats[seat].name}.")
+  @play(seat, if is_assessing { :levy(copy deal.default_cards) } else { :done }) catch _ {
+    panic("the game refused the move that it was waiting for")
+  }
+}
+
+// Does whatever has fallen due.
 pub fn Town.tick(edit self, now: MonotonicTime) {
   // A turn whose deadline has passed is ended.
   claim if old @game is some(was)
@@ -555,6 +635,14 @@ pub fn Town.tick(edit self, now: MonotonicTime) {
   // next year.
   claim notes_cut_short(old self, self, now)
 
+  // Computer players alone keep no game going.
+  claim if old @game is not none
+      and not is_stuck(old self)
+      and not awaits_computer(old self)
+      and has_lost_its_people(old self, now) {
+    @game is none
+  }
+
   // If a deserted game were played out, years that nobody played would replace the town's result.
   if @game is some(game) and not game.is_last_year() and @is_deserted(now) {
     @game = none
@@ -566,15 +654,11 @@ pub fn Town.tick(edit self, now: MonotonicTime) {
     invariant keeps_result(old self, self)
     invariant if @game is not none { old @game is not none and keeps_seats(old self, self) }
     invariant if now < old @deadline { keeps_waiting(old self, self) }
+    invariant awaits_computer(old self) or not awaits_computer(self)
+    invariant is_held_by_nobody(old self) or not is_held_by_nobody(self)
     invariant notes_cut_short(old self, self, now)
 
-    is_assessing = @game?.view(seat) is some(:assessing(_))
-    if not is_assessing { @seats[seat].cut_short = now }
-    @tell_all("The town can't wait any longer for {@seats[seat].name}.")
-    @play(seat, if is_assessing { :levy(copy deal.default_cards) } else { :done }) catch _ {
-      panic("the game refused the move that it was waiting for")
-    }
-
+    @stop_waiting_for(seat, now)
     @play_computers()
   }
 

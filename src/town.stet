@@ -305,14 +305,7 @@ pub fn Town.act(edit self, client: ClientId, action: Action) fails Refusal {
 
   // Nor can any other move touch the draft of a neighbor who is still remodeling, or end their
   // turn.
-  claim every index, seat in old @seats {
-    if seat.presence != :here(client)
-        and not seat.is_computer()
-        and old @game is some(was)
-        and unfinished_draft(was, index) is some(draft) {
-      @game is some(now) and unfinished_draft(now, index) == draft
-    }
-  }
+  claim keeps_neighbors_drafts(client, old self, self)
 
   // Only the assessor's own connection can levy the tax.
   claim if succeeds and action is :play(:levy(_)) {
@@ -330,7 +323,48 @@ pub fn Town.act(edit self, client: ClientId, action: Action) fails Refusal {
     :play(move) => @play(seat, move)
   }
 
-  if action is :start | :play(:levy(_) | :done) { @play_computers() }
+  if action is :start | :play(:levy(_) | :done) {
+    spec moved = self
+    prove keeps_neighbors_drafts(client, old self, self)
+    prove old @game is none or @game is none or keeps_seats(old self, self)
+    prove keeps_time(old self, self)
+    @play_computers()
+    proof drafts_outlast_computers(client, old self, moved, self)
+    proof time_adds_up(old self, moved, self)
+  }
+}
+
+spec fn keeps_neighbors_drafts(client: ClientId, before: Town, after: Town) -> Bool {
+  every index, seat in before.seats {
+    if seat.presence != :here(client)
+        and not seat.is_computer()
+        and before.game is some(was)
+        and unfinished_draft(was, index) is some(draft) {
+      after.game is some(now) and unfinished_draft(now, index) == draft
+    }
+  }
+}
+
+proof fn drafts_outlast_computers(client: ClientId, first: Town, second: Town, third: Town) {
+  require keeps_neighbors_drafts(client, first, second), leaves_people_their_turns(second, third)
+  require first.game is none or second.game is none or keeps_seats(first, second)
+
+  claim keeps_neighbors_drafts(client, first, third)
+}
+
+proof fn time_adds_up(first: Town, second: Town, third: Town) {
+  require keeps_time(first, second), keeps_time(second, third)
+  require second.game is not none or third.game is none
+
+  claim keeps_time(first, third)
+}
+
+proof fn results_add_up(first: Town, second: Town, third: Town) {
+  require keeps_result(first, second), keeps_result(second, third)
+  require second.game is not none or third.game is none
+  require second.game is none or (first.game is not none and keeps_seats(first, second))
+
+  claim keeps_result(first, third)
 }
 
 // Between games, a question is about the last one, for those who played in it.
@@ -658,8 +692,18 @@ pub fn Town.tick(edit self, now: MonotonicTime) {
     invariant is_held_by_nobody(old self) or not is_held_by_nobody(self)
     invariant notes_cut_short(old self, self, now)
 
+    spec waiting = self
     @stop_waiting_for(seat, now)
+    proof time_adds_up(old self, waiting, self)
+    proof results_add_up(old self, waiting, self)
+    prove if @game is not none { keeps_seats(old self, self) }
+    prove if now < old @deadline { keeps_waiting(old self, self) }
+    prove notes_cut_short(old self, self, now)
+
+    spec moved = self
     @play_computers()
+    proof time_adds_up(old self, moved, self)
+    proof results_add_up(old self, moved, self)
   }
 
   if @needs_reminder(now) and @game is some(game) {

@@ -280,3 +280,21 @@ pub spec fn unfinished_draft(game: Game, seat: Int) -> Draft? {
   :remodeling(_, drafts) = game.phase else return none
   if game.is_done.get(seat) == false { drafts.get(seat) } else { none }
 }
+
+// Whether this player's remodeling for the year is still to come, or is going on.
+pub spec fn has_yet_to_finish(game: Game, seat: Int) -> Bool {
+  game.phase is :assessing(_) or unfinished_draft(game, seat) is not none
+}
+
+// Whether such a player has lost no move, and has the same hand or draft.
+pub spec fn keeps_turn(seat: Int, before: Game, after: Game) -> Bool {
+  identical(after, before)
+    or (after.years_played == before.years_played
+      and after.phase is :remodeling(levied, _)
+      and unfinished_draft(after, seat) is not none
+      and if before.phase is :remodeling(was_levied, _) {
+        levied == was_levied and unfinished_draft(after, seat) == unfinished_draft(before, seat)
+      } else {
+        before.players.size > 0 and seat != before.years_played % before.players.size
+      })
+}

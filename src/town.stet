@@ -5,7 +5,10 @@ import sha256
 import ./briefing { Question }
 import ./computer { Level }
 import ./deal
-import ./game { Game, is_private_to, next_to_move, turns_taken, unfinished_draft, game_can_go_on }
+import ./game {
+  Game, has_yet_to_finish, keeps_turn, is_private_to, next_to_move, turns_taken, unfinished_draft,
+  game_can_go_on,
+}
 import ./house { Job }
 import ./outcome { Outcome }
 import ./refusal { Refusal }
@@ -325,12 +328,9 @@ pub fn Town.act(edit self, client: ClientId, action: Action) fails Refusal {
 
   if action is :start | :play(:levy(_) | :done) {
     spec moved = self
-    prove keeps_neighbors_drafts(client, old self, self)
-    prove old @game is none or @game is none or keeps_seats(old self, self)
-    prove keeps_time(old self, self)
+    prove is_persons_move(client, old self, self)
     @play_computers()
-    proof drafts_outlast_computers(client, old self, moved, self)
-    proof time_adds_up(old self, moved, self)
+    proof computers_follow_a_person(client, old self, moved, self)
   }
 }
 
@@ -345,26 +345,30 @@ spec fn keeps_neighbors_drafts(client: ClientId, before: Town, after: Town) -> B
   }
 }
 
-proof fn drafts_outlast_computers(client: ClientId, first: Town, second: Town, third: Town) {
-  require keeps_neighbors_drafts(client, first, second), leaves_people_their_turns(second, third)
-  require first.game is none or second.game is none or keeps_seats(first, second)
-
-  claim keeps_neighbors_drafts(client, first, third)
+// What holds after a person has started a game, levied or said `done`.
+spec fn is_persons_move(client: ClientId, before: Town, after: Town) -> Bool {
+  keeps_neighbors_drafts(client, before, after)
+    and (after.game is none
+      or if before.game is none { is_just_started(after) } else { keeps_seats(before, after) })
+    and keeps_time(before, after)
+    and keeps_result(before, after)
 }
 
-proof fn time_adds_up(first: Town, second: Town, third: Town) {
-  require keeps_time(first, second), keeps_time(second, third)
-  require second.game is not none or third.game is none
-
-  claim keeps_time(first, third)
+spec fn is_just_started(town: Town) -> Bool {
+  town.game is some(game) and any index, seat in town.seats {
+    seat.presence is :here(_) and has_yet_to_finish(game, index)
+  }
 }
 
-proof fn results_add_up(first: Town, second: Town, third: Town) {
-  require keeps_result(first, second), keeps_result(second, third)
-  require second.game is not none or third.game is none
-  require second.game is none or (first.game is not none and keeps_seats(first, second))
+proof fn computers_follow_a_person(client: ClientId, first: Town, second: Town, third: Town) {
+  require is_persons_move(client, first, second), is_computers_work(second, third)
 
-  claim keeps_result(first, third)
+  claim keeps_neighbors_drafts(client, first, third) by { unfold is_computers_work(second, third) }
+  claim keeps_time(first, third) by { unfold is_computers_work(second, third) }
+  claim keeps_result(first, third) by { unfold is_computers_work(second, third) }
+  claim is_held_by_nobody(second) or not is_held_by_nobody(third) by {
+    unfold is_computers_work(second, third)
+  }
 }
 
 // Between games, a question is about the last one, for those who played in it.
@@ -481,35 +485,19 @@ fn Town.computer_to_move(self) -> (Int, Level)? {
   none
 }
 
-// Whether each person who had yet to move still has, with the same hand or draft.
 spec fn leaves_people_their_turns(before: Town, after: Town) -> Bool {
   every index, seat in before.seats {
-    if not seat.is_computer() and before.game is some(was) and was.is_waiting_for(index) {
-      after.game is some(now)
-        and turns_taken(now) == turns_taken(was)
-        and now.is_waiting_for(index)
-        and now.view(index) == was.view(index)
-        and unfinished_draft(now, index) == unfinished_draft(was, index)
+    if seat.presence is not :computer(_)
+        and before.game is some(was)
+        and has_yet_to_finish(was, index) {
+      after.game is some(now) and keeps_turn(index, was, now)
     }
   }
 }
 
-// Whether each person who was waiting for the tax still is, or now has their turn to remodel.
-spec fn leaves_people_their_year(before: Town, after: Town) -> Bool {
-  every index, seat in before.seats {
-    if not seat.is_computer() and before.game is some(was) and was.view(index) is :awaiting_tax {
-      after.game is some(now)
-        and now.years_played == was.years_played
-        and (now.view(index) is :awaiting_tax or unfinished_draft(now, index) is not none)
-    }
-  }
-}
-
-// What holds after any number of moves in one game, whoever makes them.
-spec fn is_played_on(before: Town, after: Town) -> Bool {
-  keeps_time(before, after)
-    and keeps_result(before, after)
-    and (is_held_by_nobody(before) or not is_held_by_nobody(after))
+// Whether any turn that has begun in the same game was given its full time.
+spec fn gives_full_turns(before: Town, after: Town) -> Bool {
+  after.turn_time == before.turn_time
     and (after.deadline == before.deadline or is_one_turn_away(after.deadline, after.turn_time))
     and if after.game is some(now) {
       before.game is some(was)
@@ -518,23 +506,35 @@ spec fn is_played_on(before: Town, after: Town) -> Bool {
     }
 }
 
+// What holds after any number of moves in one game, whoever makes them.
+spec fn is_played_on(before: Town, after: Town) -> Bool {
+  keeps_time(before, after)
+    and keeps_result(before, after)
+    and (is_held_by_nobody(before) or not is_held_by_nobody(after))
+    and (after.game is none or (before.game is not none and keeps_seats(before, after)))
+}
+
 spec fn is_computers_work(before: Town, after: Town) -> Bool {
+  opaque
   is_played_on(before, after)
     and leaves_people_their_turns(before, after)
-    and leaves_people_their_year(before, after)
     and (after.game is none or after.seats == before.seats)
 }
 
 // Computer players move as soon as they may, in the change that gave them the turn. So their time
 // never runs out, however busy the server is, and they remodel before any person has.
 fn Town.play_computers(edit self) {
-  claim is_computers_work(old self, self) and not awaits_computer(self)
+  claim is_computers_work(old self, self)
+  claim gives_full_turns(old self, self)
+  claim not awaits_computer(self)
 
   while @computer_to_move() is some((seat, level)) and @game is some(game) {
     invariant is_computers_work(old self, self)
+    invariant gives_full_turns(old self, self)
 
     for move in computer.moves(level, game, seat) {
       invariant is_computers_work(old self, self)
+      invariant gives_full_turns(old self, self)
 
       @play(seat, move) catch _ { panic("the game refused a computer player's move") }
     }
@@ -634,15 +634,51 @@ spec fn notes_cut_short(before: Town, after: Town, now: MonotonicTime) -> Bool {
   }
 }
 
+spec fn is_cut_short(seat: Int, before: Town, after: Town, now: MonotonicTime) -> Bool {
+  opaque
+  is_played_on(before, after)
+    and (before.seats.get(seat)?.presence is some(:here(_)) or keeps_waiting(before, after))
+    and notes_cut_short(before, after, now)
+    and if after.game is not none {
+      every index, was in before.seats {
+        after.seats[index] == was or after.seats[index].cut_short == now
+      }
+    }
+}
+
+// What holds at each stage of a tick.
+spec fn is_ticking(before: Town, after: Town, now: MonotonicTime) -> Bool {
+  opaque
+  is_played_on(before, after)
+    and (now >= before.deadline or keeps_waiting(before, after))
+    and notes_cut_short(before, after, now)
+}
+
+proof fn tick_goes_on(seat: Int, first: Town, second: Town, third: Town, now: MonotonicTime) {
+  require is_ticking(first, second, now), is_cut_short(seat, second, third, now)
+  require now >= second.deadline or second.seats.get(seat)?.presence is some(:away(_))
+
+  claim is_ticking(first, third, now) by {
+    unfold is_ticking(first, second, now)
+    unfold is_cut_short(seat, second, third, now)
+    unfold is_ticking(first, third, now)
+  }
+}
+
+proof fn computers_follow_a_tick(first: Town, second: Town, third: Town, now: MonotonicTime) {
+  require is_ticking(first, second, now), is_computers_work(second, third)
+
+  claim is_ticking(first, third, now) by {
+    unfold is_ticking(first, second, now)
+    unfold is_computers_work(second, third)
+    unfold is_ticking(first, third, now)
+  }
+}
+
 // An assessor levies the first cards, and a remodeler's jobs so far are built.
 fn Town.stop_waiting_for(edit self, seat: Int, now: MonotonicTime) {
-  claim is_played_on(old self, self)
-  claim old @game is not none and (@game is none or keeps_seats(old self, self))
-  claim (old @seats)[seat].presence is :here(_) or keeps_waiting(old self, self)
-  claim notes_cut_short(old self, self, now)
-  claim if @game is not none {
-    every index, was in old @seats { @seats[index] == was or @seats[index].cut_short == now }
-  }
+  claim gives_full_turns(old self, self)
+  claim is_cut_short(seat, old self, self, now)
 
   is_assessing = @game?.view(seat) is some(:assessing(_))
   if not is_assessing { @seats[seat].cut_short = now }
@@ -684,26 +720,16 @@ pub fn Town.tick(edit self, now: MonotonicTime) {
   }
 
   while @overdue_seat(now) is some(seat) {
-    invariant keeps_time(old self, self)
-    invariant keeps_result(old self, self)
-    invariant if @game is not none { old @game is not none and keeps_seats(old self, self) }
-    invariant if now < old @deadline { keeps_waiting(old self, self) }
+    invariant is_ticking(old self, self, now)
+    invariant gives_full_turns(old self, self)
     invariant awaits_computer(old self) or not awaits_computer(self)
-    invariant is_held_by_nobody(old self) or not is_held_by_nobody(self)
-    invariant notes_cut_short(old self, self, now)
 
     spec waiting = self
     @stop_waiting_for(seat, now)
-    proof time_adds_up(old self, waiting, self)
-    proof results_add_up(old self, waiting, self)
-    prove if @game is not none { keeps_seats(old self, self) }
-    prove if now < old @deadline { keeps_waiting(old self, self) }
-    prove notes_cut_short(old self, self, now)
-
+    proof tick_goes_on(seat, old self, waiting, self, now)
     spec moved = self
     @play_computers()
-    proof time_adds_up(old self, moved, self)
-    proof results_add_up(old self, moved, self)
+    proof computers_follow_a_tick(old self, moved, self, now)
   }
 
   if @needs_reminder(now) and @game is some(game) {

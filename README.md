@@ -106,8 +106,8 @@ a tick does panic, its changes are dropped, so a tick that kept panicking would 
 | Only the end of a game changes a town's result, which is then a finished game with the names and keys of the town's seats. A game with anyone connected can't end without one | That its figures are the ones that its players were told, and how long the town is kept, are tested |
 | A town gives its result's scores for a key just when that's one of the result's own, has no seat, and comes within ten minutes. Between games, a question is answered only for a seat whose key is in the result, and as that player | That those players do get an answer, its words, and delivery to the right connection are tested |
 | A computer player chooses the same moves whatever another player has ordered or undone. Its moves are under the proofs above about levying, drafts and bills, which hold for any seat | That the town plays just the moves that it chose, that the game accepts them, and that they're as good as its level says are tested |
-| After any command or tick, a game isn't waiting for a computer player. Their moves leave each person's turn, hand and draft alone | That their thinking ends, and how long it takes, are tested |
-| Once every person has been away for two minutes, the game needs a tick, and that ends it. Between games, a town with no person connected has no seats. A computer player's seat has no key, and neither `join` nor `dismiss` removes a person | That the server then closes or displaces the town, and which computer player arrives or leaves, are tested |
+| After any command or tick, a game isn't waiting for a computer player. Their moves never use up a person's turn, or change the hand or draft that they're working on | That their thinking ends, and how long it takes, are tested |
+| Once every person has been away for two minutes, the next tick ends the game. Between games, a town with no person connected has no seats. A computer player's seat has no key, and neither `join` nor `dismiss` removes a person | That the server then closes or displaces the town, and which computer player arrives or leaves, are tested |
 
 ## How the rest is tested
 

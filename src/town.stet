@@ -327,8 +327,10 @@ pub fn Town.act(edit self, client: ClientId, action: Action) fails Refusal {
   }
 
   if action is :start | :play(:levy(_) | :done) {
+    // The two stages are proved apart, since the search for one proof of both takes many minutes.
     spec moved = self
     prove is_persons_move(client, old self, self)
+
     @play_computers()
     proof computers_follow_a_person(client, old self, moved, self)
   }
@@ -724,6 +726,7 @@ pub fn Town.tick(edit self, now: MonotonicTime) {
     invariant gives_full_turns(old self, self)
     invariant awaits_computer(old self) or not awaits_computer(self)
 
+    // As in `act`, each stage is proved apart.
     spec waiting = self
     @stop_waiting_for(seat, now)
     proof tick_goes_on(seat, old self, waiting, self, now)

@@ -365,12 +365,10 @@ spec fn is_just_started(town: Town) -> Bool {
 proof fn computers_follow_a_person(client: ClientId, first: Town, second: Town, third: Town) {
   require is_persons_move(client, first, second), is_computers_work(second, third)
 
-  claim keeps_neighbors_drafts(client, first, third) by { unfold is_computers_work(second, third) }
-  claim keeps_time(first, third) by { unfold is_computers_work(second, third) }
-  claim keeps_result(first, third) by { unfold is_computers_work(second, third) }
-  claim is_held_by_nobody(second) or not is_held_by_nobody(third) by {
-    unfold is_computers_work(second, third)
-  }
+  claim keeps_neighbors_drafts(client, first, third)
+  claim keeps_time(first, third)
+  claim keeps_result(first, third)
+  claim is_held_by_nobody(second) or not is_held_by_nobody(third)
 }
 
 // Between games, a question is about the last one, for those who played in it.
@@ -660,21 +658,13 @@ proof fn tick_goes_on(seat: Int, first: Town, second: Town, third: Town, now: Mo
   require is_ticking(first, second, now), is_cut_short(seat, second, third, now)
   require now >= second.deadline or second.seats.get(seat)?.presence is some(:away(_))
 
-  claim is_ticking(first, third, now) by {
-    unfold is_ticking(first, second, now)
-    unfold is_cut_short(seat, second, third, now)
-    unfold is_ticking(first, third, now)
-  }
+  claim is_ticking(first, third, now)
 }
 
 proof fn computers_follow_a_tick(first: Town, second: Town, third: Town, now: MonotonicTime) {
   require is_ticking(first, second, now), is_computers_work(second, third)
 
-  claim is_ticking(first, third, now) by {
-    unfold is_ticking(first, second, now)
-    unfold is_computers_work(second, third)
-    unfold is_ticking(first, third, now)
-  }
+  claim is_ticking(first, third, now)
 }
 
 // An assessor levies the first cards, and a remodeler's jobs so far are built.
@@ -722,8 +712,10 @@ pub fn Town.tick(edit self, now: MonotonicTime) {
   }
 
   while @overdue_seat(now) is some(seat) {
-    invariant is_ticking(old self, self, now)
-    invariant gives_full_turns(old self, self)
+    // These carry the claims above, and the town's, from one overdue player to the next.
+    invariant is_ticking(old self, self, now) and gives_full_turns(old self, self)
+
+    // Computer players answer each forced move before the next overdue player is looked for.
     invariant awaits_computer(old self) or not awaits_computer(self)
 
     // As in `act`, each stage is proved apart.

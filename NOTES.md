@@ -2,9 +2,10 @@
 
 ## Open questions about the spec
 
-- **Should short turns carry a deserted game to a result?** A game that everyone leaves before its
-  last year has no result, but a player hasn't left for good until two minutes have passed. If turns
-  run out meanwhile and bring the game to its last year, it gets a result, as it always has.
+- **Should `pay` count the neighbors' jobs?** It's meant to show "where the town stands", but a total
+  that moved with their jobs would give away their remodeling, and with two players it would give the
+  other's exact tax. Rule 6 forbids that, so `pay` counts only the asker's own jobs, and the year's
+  accounts can differ from it. Counting everyone's would mean giving up rule 6.
 
 ## Rules that must always hold
 
@@ -21,6 +22,9 @@
 10. A computer player never cheats. It makes only moves that I could make in its seat, and nothing
     that I order or undo affects its moves before the year ends.
 11. Computer players alone never keep a game going or a town open.
+12. The share and the pay that I'm shown follow from the tax and the daylight that I'm shown, by the
+    same rule as at the year's end.
+13. Asking about the assessor's pay changes nothing in the game.
 
 ## Other rules
 
@@ -34,6 +38,11 @@
 - Bricking up part of a merged window splits it. Nothing else unmerges one.
 - A command with several jobs is carried out whole or not at all. `levy` and `done` are final.
 - The town's average daylight and the assessor's pay are rounded down. A tied win is shared.
+- `pay` takes the asker's house with their jobs so far, and every other house as it was when the year
+  began, even if its owner is done or is a computer player. `try` ends with the same two lines, for
+  no jobs at all.
+- Any player can ask for `pay` from the levy until the year ends, even after `done`. Before the levy
+  it gets `! Wait until the tax is levied.`, and outside a game it's refused as `try` is.
 - There's a reminder 30 seconds before a turn ends. Then an assessor who hasn't levied plays cards
   1, 3 and 7, and a player who isn't done has their jobs so far built.
 - When the town stops waiting for a player's remodeling, their first `done` in the next ten seconds
@@ -43,7 +52,8 @@
   minutes the game stops waiting for them. A town that everyone has left for that long is closed,
   unless it holds a result that's less than ten minutes old.
 - A game that every person has left for two minutes has no result, and the town keeps its earlier
-  one, unless the game had reached its last year. That year is then finished.
+  one, unless the game had reached its last year. That year is then finished. So if short turns
+  bring a game to its last year before everyone has been away for two minutes, it gets a result.
 - Rejoining closes any connection that still holds the seat. A wrong key closes the connection.
 - After a game, those who are still connected can `start` another. Until then they can ask about any
   of its players, even one who has left. Someone who joined afterward can't, under any name.

@@ -475,6 +475,20 @@ test "a game that everyone leaves has a result only if it had reached its last y
   })
 }
 
+test "short turns give a deserted game a result if they reach its last year in two minutes"
+    with scenarios {
+  // The last year begins after ten turns.
+  (seconds, has_result) = each((10, true), (13, false))
+  settings: List<Text> = ["--listen", "127.0.0.1:8090", "--turn-seconds", "{seconds}"]
+  scenarios.run(main, settings: settings, () => {
+    rejoins = start_in_bath(["ann", "bob"])
+    for name in ["ann", "bob"] { close(name) }
+    for _ in 0..125 { wait(1s) }
+    reply = send("bob", rejoins[1])
+    expect if has_result { reply.contains("The tax is repealed") } else { reply.ends_with(no_seat) }
+  })
+}
+
 test "a key gives its own game's result while the next is played, and nobody is told"
     with scenarios {
   with_server(() => {

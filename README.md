@@ -31,6 +31,7 @@ if your town was founded after the visitor's, or if they stay connected in all o
 | `brick n1`, `open n1`, `merge n1 n2` | Remodel. Each takes several bays, and shows your new daylight and tax |
 | `undo`, `done` | Take back a job, or finish for the year |
 | `look`, `house`, `bill`, `scores` | See where things stand. `house bob` and `bill bob` show a neighbor's |
+| `pay` | Once the tax is levied, see what the assessor stands to be paid |
 | `rejoin TOWN KEY` | Take your seat back, with the key that `join` gave you |
 | `rules`, `help`, `quit` | Read the rules or the commands, or leave |
 
@@ -61,7 +62,9 @@ if your town was founded after the visitor's, or if they stay connected in all o
   and opening a bay 3. Merging changes the count, and not the light. If your time runs out, your
   first `done` in the next ten seconds is refused, so that it doesn't give up the next year.
 - **The assessor's pay** is 50% of the town's tax, less 2 points for each point that the houses'
-  average daylight is below 60.
+  average daylight is below 60. From the levy until the year ends, `pay` shows anyone the town's
+  tax, its average daylight and that pay. It counts your own jobs so far. Your neighbors' are secret,
+  so it takes their houses as they were when the year began, and the year's accounts can differ.
 - **Your score** is each year's daylight, less what you spend, plus your pay. A game lasts five to
   eight years, so that everyone is the assessor equally often.
 - **After a game,** its players can still use `scores`, `bill` and `house` until the next `start`.

@@ -1,15 +1,21 @@
 // What one player is shown of a game.
 import ./daylight
-import ./draft { max_jobs }
+import ./draft { Draft, max_jobs }
 import ./drawing
-import ./game { Game, PastYear, is_private_to }
+import ./game { Game, PastYear, is_private_to, not_levied }
 import ./house { House }
 import ./refusal { Refusal }
 import ./report
-import ./year_end { account }
+import ./year_end { YearEnd, account, settle }
 
 // A question changes nothing. Without a name, it's about the player who asks.
-pub type Question = look | house(name: Text?) | bill(name: Text?) | scores | forecast(List<Int>)
+pub type Question =
+  | look
+  | house(name: Text?)
+  | bill(name: Text?)
+  | scores
+  | pay
+  | forecast(List<Int>)
 
 pub fn answer(game: Game, seat: Int, question: Question) -> Text fails Refusal {
   match question {
@@ -17,12 +23,22 @@ pub fn answer(game: Game, seat: Int, question: Question) -> Text fails Refusal {
     :house(name) => house_of(game, seat, owner_called(game, seat, name))
     :bill(name) => bill_of(game, seat, owner_called(game, seat, name))
     :scores => if game.is_over() { final_scores(game) } else { report.scores(game.players) }
+    :pay => report.expected_pay(game.players[game.assessor()].name, year_so_far(game, seat))
     :forecast(numbers) => {
       proposed = game.proposed_tax(seat, numbers)
       "{report.cards_of(proposed)}\nIf nobody remodeled, that would raise:\n"
         + report.forecast(game.players, proposed)
     }
   }
+}
+
+// Returns the accounts if the year ended with just this player's jobs. Even a total that counted
+// the neighbors' would give their remodeling away.
+fn year_so_far(game: Game, seat: Int) -> YearEnd fails Refusal {
+  :remodeling(levied, own) = game.view(seat) else fail not_levied()
+  var drafts = game.players.map(player => Draft(player.home))
+  drafts[seat] = own
+  settle(levied, drafts)
 }
 
 pub fn final_scores(game: Game) -> Text {

@@ -39,6 +39,7 @@ fn parse_action(words: [Str]) -> Action fails Refusal {
     ["start"] => :start
     ["look"] => :ask(:look)
     ["scores"] => :ask(:scores)
+    ["pay"] => :ask(:pay)
     ["house"] => :ask(:house(none))
     ["house", name] => :ask(:house(parse_name(name)))
     ["bill"] => :ask(:bill(none))

@@ -146,8 +146,10 @@ pub fn Game.levy(edit self, seat: Int, numbers: [Int]) fails Refusal {
   @is_done = List.filled(@players.size, false)
 }
 
+pub fn not_levied() -> Refusal { Refusal { reason: "Wait until the tax is levied." } }
+
 fn Game.check_can_remodel(self, seat: Int) fails Refusal {
-  if @phase is not :remodeling(_, _) { fail Refusal { reason: "Wait until the tax is levied." } }
+  if @phase is not :remodeling(_, _) { fail not_levied() }
   if @is_done[seat] { fail Refusal { reason: "You've finished for this year." } }
 }
 

@@ -23,6 +23,8 @@ pub const commands: Text = """
   house [NAME]       See a house's plan and its daylight.
   bill [NAME]        See your bill as things stand, or someone's last bill.
   scores             See the scores.
+  pay                See what the assessor stands to be paid under this year's
+                     tax. It counts your own jobs, but not your neighbors'.
   try 1 3 7          As assessor, see what these cards would raise.
   levy 1 3 7         As assessor, make these cards this year's tax.
   brick n1 e4        Brick up openings.

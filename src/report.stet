@@ -4,7 +4,7 @@ import ./game { PastYear, Player }
 import ./house { House, Job, bay_name, room_of }
 import ./pay
 import ./tax { Bill, Card, Exemption, Item, Tax }
-import ./year_end { Account }
+import ./year_end { Account, YearEnd }
 
 fn wording(card: Card) -> Text {
   match card {
@@ -111,14 +111,26 @@ pub fn town_accounts(players: [Player], past: PastYear) -> Text {
     lines.push("{players[seat].name}: {job_list(account.jobs)}.\n  {outlook(account)}")
   }
 
-  share = pay.share(past.end.average_daylight)
-  gloom = if share < pay.full_share { "only " } else { "" }
   lines.push(
     "The town paid {past.end.revenue} in tax, and its houses average "
       + "{past.end.average_daylight} daylight."
   )
-  lines.push("As assessor, {players[past.assessor].name} gets {gloom}{share}%: {past.end.pay}.")
+  lines.push("As assessor, {players[past.assessor].name} gets {share_and_pay(past.end)}.")
   lines.join("\n")
+}
+
+// Sums up the accounts of a year that hasn't ended.
+pub fn expected_pay(assessor: Str, end: YearEnd) -> Text {
+  """
+    The town would pay {end.revenue} in tax, and its houses average {end.average_daylight} daylight.
+    As assessor, {assessor} would get {share_and_pay(end)}.
+    """
+}
+
+fn share_and_pay(end: YearEnd) -> Text {
+  share = pay.share(end.average_daylight)
+  gloom = if share < pay.full_share { "only " } else { "" }
+  "{gloom}{share}%: {end.pay}"
 }
 
 pub fn scores(players: [Player]) -> Text {

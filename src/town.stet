@@ -380,7 +380,7 @@ fn Town.answer(self, seat: Int, question: Question) -> Text fails Refusal {
   }
 
   if @game is some(game) { return briefing.answer(game, seat, question) }
-  if question is :forecast(_) { fail not_started() }
+  if question is :forecast(_) | :pay { fail not_started() }
   outcome = @outcome else fail not_started()
   key = @seats[seat].key else panic("a computer player asks no questions")
   player = outcome.player_with(key) else fail not_started()

@@ -27,7 +27,7 @@ if your town was founded after the visitor's, or if they stay connected in all o
 | `join ann`, `join ann bath` | Move to london, or to a town that you name. Each town has its own game |
 | `invite`, `invite hard`, `dismiss wren` | Between games, add an easy or a hard computer player, or remove one |
 | `start` | Start a game with everyone in town |
-| `try 1 3 7`, `levy 1 3 7` | As assessor, see what those cards would raise, or make them law |
+| `try 1 3 7`, `levy 1 3 7` | As assessor, see what those cards would raise and pay you, or make them law |
 | `brick n1`, `open n1`, `merge n1 n2` | Remodel. Each takes several bays, and shows your new daylight and tax |
 | `undo`, `done` | Take back a job, or finish for the year |
 | `look`, `house`, `bill`, `scores` | See where things stand. `house bob` and `bill bob` show a neighbor's |
@@ -65,6 +65,7 @@ if your town was founded after the visitor's, or if they stay connected in all o
   average daylight is below 60. From the levy until the year ends, `pay` shows anyone the town's
   tax, its average daylight and that pay. It counts your own jobs so far. Your neighbors' are secret,
   so it takes their houses as they were when the year began, and the year's accounts can differ.
+  `try` ends with the same figures for the cards tried, if nobody remodeled.
 - **Your score** is each year's daylight, less what you spend, plus your pay. A game lasts five to
   eight years, so that everyone is the assessor equally often.
 - **After a game,** its players can still use `scores`, `bill` and `house` until the next `start`.

@@ -40,6 +40,25 @@ fn check_bill(text: Str, heading: Str, owner: Notes, cards: [Text]) {
     """
 }
 
+// The town's tax and daylight, and what they give the assessor, as in "only 40%: 27".
+data Takings { revenue: Int, average: Int, pay: Int, words: Text }
+
+fn takings(town: [Notes], cards: [Text]) -> Takings {
+  revenue = town.sum(player => reckon(cards, player.house).total)
+  average = town.sum(player => player.house.daylight) / town.size
+  share = (50 - 2 * (60 - average)).clamp(0, 50)
+  pay = revenue * share / 100
+  Takings { revenue, average, pay, words: "{if share < 50 { "only " } else { "" }}{share}%: {pay}" }
+}
+
+fn expected_pay(town: [Notes], assessor: Str, cards: [Text]) -> Text {
+  Takings { revenue, average, words, .. } = takings(town, cards)
+  """
+    The town would pay {revenue} in tax, and its houses average {average} daylight.
+    As assessor, {assessor} would get {words}.
+    """
+}
+
 // Has the assessor try some cards and levy them, and returns their words.
 fn levy(edit rng: Rng, assessor: Str, town: [Notes]) -> List<Text> {
   hand = ask(assessor, "look")
@@ -59,8 +78,9 @@ fn levy(edit rng: Rng, assessor: Str, town: [Notes]) -> List<Text> {
     "{player.name}: {bill.summary} {bill.total}"
   })
 
+  pay = expected_pay(town, assessor, cards)
   expect ask(assessor, "try {typed}")
-    == (cards + ["If nobody remodeled, that would raise:"] + forecast).join("\n")
+    == (cards + ["If nobody remodeled, that would raise:"] + forecast + [pay]).join("\n")
   announcement = "{assessor}'s tax ==\n{cards.join("\n")}\nYour house"
   expect ask(assessor, "levy {typed}").contains(announcement)
   for player in town {
@@ -107,18 +127,15 @@ fn Notes.remodel(edit self, edit rng: Rng, year: Int, cards: [Text]) {
 
 // Adds the year to everyone's totals, and returns the summary that they should all be sent.
 fn close_books(edit town: List<Notes>, assessor: Int, cards: [Text]) -> Text {
-  var summary = "", revenue = 0
+  var summary = ""
   for edit player in town {
     bill = reckon(cards, player.house)
-    revenue += bill.total
     player.daylight += player.house.daylight
     player.spent += bill.total + player.builder
     summary.add("{player.name}: {player.job_list()}.\n{player.outlook(bill)}\n")
   }
 
-  average = town.sum(player => player.house.daylight) / town.size
-  share = (50 - 2 * (60 - average)).clamp(0, 50)
-  pay = revenue * share / 100
+  Takings { revenue, average, pay, words } = takings(town, cards)
   town[assessor].earned += pay
   scores = town.sorted_by(player => -player.score()).map(player => {
     "{player.name} {player.daylight} {player.spent} {player.earned} {player.score()}"
@@ -126,7 +143,7 @@ fn close_books(edit town: List<Notes>, assessor: Int, cards: [Text]) -> Text {
 
   """
     {summary}The town paid {revenue} in tax, and its houses average {average} daylight.
-    As assessor, {town[assessor].name} gets {if share < 50 { "only " } else { "" }}{share}%: {pay}.
+    As assessor, {town[assessor].name} gets {words}.
 
     daylight spent earned score
     {scores.join("\n")}

@@ -23,20 +23,28 @@ pub fn answer(game: Game, seat: Int, question: Question) -> Text fails Refusal {
     :house(name) => house_of(game, seat, owner_called(game, seat, name))
     :bill(name) => bill_of(game, seat, owner_called(game, seat, name))
     :scores => if game.is_over() { final_scores(game) } else { report.scores(game.players) }
-    :pay => report.expected_pay(game.players[game.assessor()].name, year_so_far(game, seat))
+    :pay => report.expected_pay(assessor_name(game), year_so_far(game, seat))
     :forecast(numbers) => {
       proposed = game.proposed_tax(seat, numbers)
-      "{report.cards_of(proposed)}\nIf nobody remodeled, that would raise:\n"
-        + report.forecast(game.players, proposed)
+      """
+        {report.cards_of(proposed)}
+        If nobody remodeled, that would raise:
+        {report.forecast(game.players, proposed)}
+        {report.expected_pay(assessor_name(game), settle(proposed, blank_drafts(game)))}
+        """
     }
   }
 }
+
+fn assessor_name(game: Game) -> Str { game.players[game.assessor()].name }
+
+fn blank_drafts(game: Game) -> List<Draft> { game.players.map(player => Draft(player.home)) }
 
 // Returns the accounts if the year ended with just this player's jobs. Even a total that counted
 // the neighbors' would give their remodeling away.
 fn year_so_far(game: Game, seat: Int) -> YearEnd fails Refusal {
   :remodeling(levied, own) = game.view(seat) else fail not_levied()
-  var drafts = game.players.map(player => Draft(player.home))
+  var drafts = blank_drafts(game)
   drafts[seat] = own
   settle(levied, drafts)
 }
@@ -76,7 +84,7 @@ fn bill_of(game: Game, seat: Int, owner: Int) -> Text fails Refusal {
 
 // Says where the game stands, and what this player can do about it.
 pub fn situation(game: Game, seat: Int) -> Text {
-  assessor = game.players[game.assessor()].name
+  assessor = assessor_name(game)
   year = "\n== {game.year()}, year {game.years_played + 1} of {game.length()}"
   match game.view(seat) {
     :awaiting_tax =>

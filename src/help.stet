@@ -25,7 +25,7 @@ pub const commands: Text = """
   scores             See the scores.
   pay                See what the assessor stands to be paid under this year's
                      tax. It counts your own jobs, but not your neighbors'.
-  try 1 3 7          As assessor, see what these cards would raise.
+  try 1 3 7          As assessor, see what these cards would raise and pay you.
   levy 1 3 7         As assessor, make these cards this year's tax.
   brick n1 e4        Brick up openings.
   open n1 e4         Open bricked bays.

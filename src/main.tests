@@ -747,6 +747,20 @@ const pay_with_no_jobs = """
 
   """
 
+test "`try` lists the bills, and ends with what the assessor would be paid" with scenarios {
+  with_known_game(() => {
+    expect send("ann", "try 1 4 7") == """
+        counting   Every opening is a window, merged or not.
+        bracket    A house with 1 or more taxed windows pays 4 on each.
+        exemption  Windows wholly in the north wall are exempt.
+      If nobody remodeled, that would raise:
+        ann: 9 taxed windows at 4                                  36
+        bob: 10 taxed windows at 4                                 40
+      {pay_with_no_jobs}
+      """
+  })
+}
+
 test "`pay` waits for the levy, and then answers just the player who asks" with scenarios {
   with_known_game(() => {
     (asker, other) = each(("ann", "bob"), ("bob", "ann"))

@@ -125,6 +125,15 @@ fn Notes.remodel(edit self, edit rng: Rng, year: Int, cards: [Text]) {
   check_bill(ask(@name, "bill"), "Your bill for {year}, as things stand:", self, cards)
 }
 
+// Each player's `pay` counts their own jobs, and the other houses as the year began.
+fn check_pay(began: [Notes], town: [Notes], assessor: Str, cards: [Text]) {
+  for seat, player in town {
+    var known = copy began
+    known[seat] = player
+    expect ask(player.name, "pay") == expected_pay(known, assessor, cards)
+  }
+}
+
 // Adds the year to everyone's totals, and returns the summary that they should all be sent.
 fn close_books(edit town: List<Notes>, assessor: Int, cards: [Text]) -> Text {
   var summary = ""
@@ -160,7 +169,9 @@ pub fn audit_game(names: [Str], years: Int, seed: Int) -> List<Text> {
     (year, assessor, is_last) = (1696 + turn, turn % names.size, turn == years - 1)
     cards = levy(edit rng, names[assessor], town)
     played.extend(cards)
+    began = copy town
     for edit player in town { player.remodel(edit rng, year, cards) }
+    check_pay(began, town, names[assessor], cards)
 
     summary = close_books(edit town, assessor, cards)
     best = town.map(player => player.score()).max()

@@ -124,7 +124,7 @@ test "nobody hears of another player's remodeling, however they ask" with scenar
     start_game(["ann", "bob"])
     _ = send("ann", "levy 1 3 7")
     _ = receive("bob")
-    questions = "look\nhouse ann\nbill ann\nbill\nscores"
+    questions = "look\nhouse ann\nbill ann\nbill\nscores\npay"
     before = send("bob", questions)
     expect send("ann", "brick n1\nopen n1").contains("Ordered: ")
     expect send("bob", questions) == before
@@ -151,7 +151,8 @@ fn overheard(secrets: [Str]) -> List<Text> {
       for name in ["ann", "bob", "cat", "dan"] { _ = send(name, "done") }
       expect send("bob", "levy 1 3 7").contains("year 2 of 8: bob's tax")
 
-      questions = "look\nhouse\nhouse ann\nbill\nbill ann\nscores\ntry 1 3 7\nlevy 1 3 7\nstart"
+      questions =
+        "look\nhouse\nhouse ann\nbill\nbill ann\nscores\npay\ntry 1 3 7\nlevy 1 3 7\nstart"
       for secret in secrets {
         _ = send("ann", secret)
         for name in others { heard.push(send(name, questions)) }
@@ -179,7 +180,7 @@ test "nothing that others are sent depends on a draft, until the year ends" with
     "open s1\nopen s2\nmerge s1 s2",
     "undo",
     "brick e1 e2 e3 e4 e5 e6",
-    "bill\nhouse\nlook",
+    "bill\nhouse\nlook\npay",
   ]
   heard = overheard(secrets)
   expect heard == overheard(secrets.map(_ => "help"[..]))
@@ -295,7 +296,7 @@ test "a turn ends on time, whatever the player who holds it up does" with scenar
             ann = "ann{began}-{round}"
             expect send(ann, rejoin).contains("ann is back.")
           }
-          :ask => _ = send(ann, "look\ntry 1 3 7\nbill")
+          :ask => _ = send(ann, "look\ntry 1 3 7\nbill\npay")
           :order_and_undo => _ = send(ann, "brick n1\nopen n1\nundo")
           :talk_nonsense => _ = send(ann, "levy 1\nstart\ndance")
         }
@@ -815,6 +816,19 @@ test "`pay` leaves out a neighbor's jobs, even once they're done" with scenarios
 
     expect send("ann", "done").contains("As assessor, ann gets only 40%: 27.")
   })
+}
+
+test "`pay` leaves out a computer player's jobs" with scenarios {
+  with Random = FakeRandom {} {
+    with_server(() => {
+      _ = send("ann", "join ann\ninvite {each("easy", "hard")}\nstart")
+      forecast = send("ann", "try 1 3 7")
+      expect send("ann", "levy 1 3 7").ends_with("wren is done. Waiting for ann.\n")
+      reply = send("ann", "pay")
+      expect reply.starts_with("The town would pay ") and forecast.ends_with(reply)
+      expect not send("ann", "done").contains("wren: no work.")
+    })
+  }
 }
 
 test "`pay` goes by earlier years' remodeling, and a dark town pays nothing" with scenarios {

@@ -142,6 +142,7 @@ type Deed =
   | scores
   | house(Who)
   | bill(Who)
+  | pay
   | forecast
   | start
   | levy
@@ -161,6 +162,7 @@ fn Trio.perform(edit self, who: Who, deed: Deed) -> Text? {
     :scores => :ask(:scores)
     :house(owner) => :ask(:house(names[owner]))
     :bill(owner) => :ask(:bill(names[owner]))
+    :pay => :ask(:pay)
     :forecast => :ask(:forecast([1, 3, 7]))
     :start => :start
     :levy => :play(:levy([2, 4, 8]))

@@ -86,7 +86,7 @@ fn Witness.take_step(edit self, step: Step) {
   match step {
     :done(who) => @say_done(who)
     :ask_and_undo(who) => {
-      _ = @attempt(who, :ask(:scores))
+      for question in [Question.scores, :pay] { _ = @attempt(who, :ask(question)) }
       _ = @attempt(who, :play(:undo))
     }
     :levy => for who in 0..3 { _ = @attempt(who, :play(:levy([1, 3, 7]))) }

@@ -16,7 +16,7 @@ const visitors = 50
 
 // Asks questions as fast as the server answers them, until it's canceled.
 fn pester(player: Player) {
-  questions = "look\nhouse\n".repeat(100)
+  questions = "look\nhouse\npay\n".repeat(100)
   tasks.cancel_when(
     () => {
       while player.socket.next() is not none {}

@@ -43,6 +43,20 @@ fn blank_drafts(game: Game) -> List<Draft> { game.players.map(player => Draft(pl
 // Returns the accounts if the year ended with just this player's jobs. Even a total that counted
 // the neighbors' would give their remodeling away.
 fn year_so_far(game: Game, seat: Int) -> YearEnd fails Refusal {
+  claim succeeds == (game.view(seat) is :remodeling(_, _))
+  claim if succeeds and game.view(seat) is :remodeling(levied, own) {
+    result.accounts.size == game.players.size and every owner, player in game.players {
+      home = if owner == seat { own.home } else { player.home }
+      result.accounts[owner].bill == levied.bill(home)
+        and result.accounts[owner].daylight == daylight.in_house(home)
+    }
+  }
+
+  claim if succeeds {
+    result.revenue == result.accounts.sum(each => each.bill.total)
+      and result.average_daylight == result.accounts.sum(each => each.daylight) / game.players.size
+  }
+
   :remodeling(levied, own) = game.view(seat) else fail not_levied()
   var drafts = blank_drafts(game)
   drafts[seat] = own

@@ -121,6 +121,9 @@ pub fn town_accounts(players: [Player], past: PastYear) -> Text {
 
 // Sums up the accounts of a year that hasn't ended.
 pub fn expected_pay(assessor: Str, end: YearEnd) -> Text {
+  // The pay that's shown follows from the tax and the daylight that are shown.
+  proved require end.pay == pay.amount(end.revenue, end.average_daylight)
+
   """
     The town would pay {end.revenue} in tax, and its houses average {end.average_daylight} daylight.
     As assessor, {assessor} would get {share_and_pay(end)}.

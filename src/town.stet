@@ -306,6 +306,9 @@ pub fn Town.act(edit self, client: ClientId, action: Action) fails Refusal {
   // that player's draft.
   claim if action is :ask(_) | :play(:order(_) | :undo) { is_unnoticed(client, old self, self) }
 
+  // A question doesn't even change that.
+  claim if action is :ask(_) { identical(@game, old @game) }
+
   // Nor can any other move touch the draft of a neighbor who is still remodeling, or end their
   // turn.
   claim keeps_neighbors_drafts(client, old self, self)

@@ -103,7 +103,8 @@ a tick does panic, its changes are dropped, so a tick that kept panicking would 
 | Your draft is your jobs carried out on your own house. Each was possible, and bricking up splits no other window | Reading the jobs from the line, and accepting a valid order, are tested |
 | A room with no open path to a window gets no daylight, and bricking up an opening never brightens any room | How much light a room does get, and adding up a house's rooms, are tested |
 | The assessor gets the share that's given above: at most half of the tax, and never more of the same tax from a darker town | The printed pay is tested |
-| Whatever you've ordered, the game gives another player the same answer or refusal to each question. A town addresses its reply to your question, order or undo to you alone, and they change nothing that others can see | That the town asks on behalf of the right player, what it announces to everyone, and delivery to the right connection are tested |
+| The figures for `pay` add up the bills and daylight of your remodeled house, and of the others as the year began. For `pay` and `try`, the assessor's pay follows from the town's tax and average daylight by the same rule as at the year's end | Putting the figures and the share into words, the refusals, and which houses and cards `try` adds up are tested |
+| Whatever you've ordered, the game gives another player the same answer or refusal to each question. A town addresses its reply to your question, order or undo to you alone, and they change nothing that others can see. A question changes nothing in the game at all | That the town asks on behalf of the right player, what it announces to everyone, and delivery to the right connection are tested |
 | While you're remodeling, no other person's or computer's move changes your draft or ends your turn. Leaving and rejoining don't change the game, and `rejoin` takes only a seat whose key was given | That a key is random and told only to its owner is tested |
 | No move, departure or return puts off a turn's deadline, and each turn starts with its full time. A tick before the deadline leaves a connected player their turn, and one after it ends the turn. No turn is played twice, and a game has at most two for each year | That the server ticks each town on time, and that a tick returns, are tested. So are the reminder and the two minutes' absence |
 | A tick that ends your remodeling notes the time, if the game goes on. Within ten seconds of the note, `done` is answered to you alone, and changes nothing but to clear it. Otherwise `done` finishes your year, if you're remodeling | That the note lasts until then, that nobody else gets one, and that the town says `done` for the right player are tested |
@@ -117,7 +118,7 @@ a tick does panic, its changes are dropped, so a tick that kept panicking would 
 
 - **Printed words and numbers.** Games of two to six players, in which every card comes up, are
   checked against a plain version that reads only the cards' words and the drawn plans. It works out
-  each forecast, bill, summary and score.
+  each forecast, answer to `pay`, bill, summary and score.
 - **Secrecy.** The same game is played with a draft and without, and all that the others are sent
   until the year ends has to be the same: in one long session on the whole server, and in generated
   ones on its state. How long a reply takes isn't compared.

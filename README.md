@@ -91,28 +91,38 @@ seconds over in towns that have computer players. Other towns have a clock of th
 
 ## What's proved
 
-Each proof is about calls that return. Only the working out of a year's accounts is proved never to
-panic or loop forever. A tick is the server's look at a town's clock, once a second. If a command or
-a tick does panic, its changes are dropped, so a tick that kept panicking would stall its one town.
+The proofs are about one town and its game. These gaps apply to all of them:
 
-| Proved | Where the proof stops |
+- **What goes in and out is only tested.** That covers reading your line, passing it to the game as
+  your move or question, accepting a valid move, putting cards and figures into words, and sending
+  them to the right connection.
+- **Keeping a town is only tested.** When the server closes or displaces one, its game and its result
+  go with it.
+- **Being on time is only tested.** The server aims to look at each town's clock once a second, which
+  is called a tick. The proofs say what a tick does, and not when it comes. On a crowded server it
+  can come late.
+- **A command or a tick could crash, or never finish.** Only working out a year's accounts is proved
+  to do neither. A crash drops that call's changes, so a tick that kept crashing would stall its town.
+
+| Proved | Only tested |
 |-|-|
-| Only the assessor levies, and the tax has just the cards of the hand whose numbers they gave | Reading the numbers from the line, printing the hand, and accepting a valid choice are tested |
-| A bill lists each opening exactly once. Its windows, exemptions, rate and total follow the cards | The words on a card, the printed bill, and which room and wall a bay is in are tested |
-| When a year ends, every player is charged their builder's cost and the bill that the one levied tax gives their remodeled house, and is credited that house's daylight. Being the assessor changes only the pay. Nothing else changes a house, a total or the levied tax | The price of each job, whose turn it is to assess, and adding the totals into a score are tested |
-| Your draft is your jobs carried out on your own house. Each was possible, and bricking up splits no other window | Reading the jobs from the line, and accepting a valid order, are tested |
-| A room with no open path to a window gets no daylight, and bricking up an opening never brightens any room | How much light a room does get, and adding up a house's rooms, are tested |
-| The assessor gets the share that's given above: at most half of the tax, and never more of the same tax from a darker town | The printed pay is tested |
-| The figures for `pay` add up the bills and daylight of your remodeled house, and of the others as the year began. For `pay` and `try`, the assessor's pay follows from the town's tax and average daylight by the same rule as at the year's end | Putting the figures and the share into words, the refusals, and which houses and cards `try` adds up are tested |
-| Whatever you've ordered, the game gives another player the same answer or refusal to each question. A town addresses its reply to your question, order or undo to you alone, and they change nothing that others can see. A question changes nothing in the game at all | That the town asks on behalf of the right player, what it announces to everyone, and delivery to the right connection are tested |
-| While you're remodeling, no other person's or computer's move changes your draft or ends your turn. Leaving and rejoining don't change the game, and `rejoin` takes only a seat whose key was given | That a key is random and told only to its owner is tested |
-| No move, departure or return puts off a turn's deadline, and each turn starts with its full time. A tick before the deadline leaves a connected player their turn, and one after it ends the turn. No turn is played twice, and a game has at most two for each year | That the server ticks each town on time, and that a tick returns, are tested. So are the reminder and the two minutes' absence |
-| A tick that ends your remodeling notes the time, if the game goes on. Within ten seconds of the note, `done` is answered to you alone, and changes nothing but to clear it. Otherwise `done` finishes your year, if you're remodeling | That the note lasts until then, that nobody else gets one, and that the town says `done` for the right player are tested |
-| Only the end of a game changes a town's result, which is then a finished game with the names and keys of the town's seats. A game with anyone connected can't end without one | That its figures are the ones that its players were told, and how long the town is kept, are tested |
-| A town gives its result's scores for a key just when that's one of the result's own, has no seat, and comes within ten minutes. Between games, a question is answered only for a seat whose key is in the result, and as that player | That those players do get an answer, its words, and delivery to the right connection are tested |
-| A computer player chooses the same moves whatever another player has ordered or undone. Its moves are under the proofs above about levying, drafts and bills, which hold for any seat | That the town plays just the moves that it chose, that the game accepts them, and that they're as good as its level says are tested |
-| After any command or tick, a game isn't waiting for a computer player. Their moves never use up a person's turn, or change the hand or draft that they're working on | That their thinking ends, and how long it takes, are tested |
-| Once every person has been away for two minutes, the next tick ends the game. Between games, a town with no person connected has no seats. A computer player's seat has no key, and neither `join` nor `dismiss` removes a person | That the server then closes or displaces the town, and which computer player arrives or leaves, are tested |
+| A tax is levied only from the assessor's seat, and has just the cards that were chosen from their hand | That an assessor whose time runs out is taken to choose 1, 3 and 7 |
+| A bill lists each opening exactly once. Its windows, exemptions, rate and total follow the cards | Which room and wall a bay is in |
+| When a year ends, you pay for your jobs, pay the levied tax on your remodeled house, and gain its daylight. The same goes for the assessor, who also gets the pay. Nothing else changes a house, a total or the levied tax | What your jobs cost, whose turn it is to assess, and adding the totals into a score |
+| Your remodeled house is your own house with your jobs carried out. Each job was possible, and bricking up splits no other window | |
+| A room with no open path to a window gets no daylight, and bricking up an opening never brightens any room | How much light a room does get, and adding up a house's rooms |
+| The assessor gets the share that's given above. It's at most half of the tax, and a darker town never pays a larger share | |
+| `pay` adds up the tax and daylight of your house and of the others as the year began. In `pay` and `try`, the assessor's pay follows from those figures by the same rule as at the year's end | That `pay` takes your house with your latest jobs, which houses and cards `try` adds up, and the refusals |
+| Until the year ends, your jobs make no difference to the answer to another player's question. Your questions, orders and undos are answered to you alone, and change nothing that others can see. A question changes nothing in the game at all | That announcements to the whole town give nothing away |
+| While you're remodeling, nobody else's move changes your jobs or ends your turn | |
+| Leaving or rejoining doesn't itself change the game, and `rejoin` takes only the seat whose key was given | That a key is random and told only to its owner |
+| Each turn starts with its full time, and nothing that a player does puts off its deadline. If you're connected, no tick ends your turn before the deadline, and the first one after it does. No turn is played twice, and a year has just two | The reminder, and how long the game waits for one absent player |
+| If a tick ends your remodeling and the game goes on, the time is noted. Your first `done` within ten seconds of that is refused, and changes nothing in the game. Any other `done` finishes your remodeling | That the note is kept for those ten seconds, and that nobody else gets one |
+| A town's result changes only when a game ends. If anyone is connected then, the town is left with a finished game's result, under those players' names and keys | That it's the game just played, and not an earlier one between the same players, and that its figures are the ones that they were told |
+| A key without a seat gets the result's scores just when it's one of that result's keys, and comes within ten minutes. Between games, `scores`, `bill` and `house` answer only the result's own players, each as themselves | That those players do get an answer to the three commands |
+| A computer player chooses the same moves whatever anyone else has ordered or undone that year. The rules above about levying, jobs and bills hold for it too | That the town plays just the moves that it chose, and that they're as good as its level says |
+| After any command or tick, the game isn't waiting for a computer player. Its moves never use up a person's turn, or change that person's cards or jobs | How long its thinking takes |
+| Once every person has been away for two minutes, the next tick ends the game. Between games, computer players leave with the last person. A computer player has no key, and neither `join` nor `dismiss` removes a person | Which computer player arrives or leaves |
 
 ## How the rest is tested
 

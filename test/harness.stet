@@ -3,6 +3,7 @@
 import exec
 import net
 import settings
+import tasks
 import unix
 
 pub unique type Player {
@@ -13,15 +14,16 @@ pub unique type Player {
 
 pub fn connect(port: net.Port) -> Player {
   var player = Player { socket: net.connect("127.0.0.1", port) }
-  _ = player.read_to("THE WINDOW TAX")
+  _ = player.read_to("to meet your friends.\n")
   player
 }
 
 pub fn join(port: net.Port, name: Str, town: Str) -> Player {
   var player = connect(port)
   player.say("join {name} {town}")
-  _ = player.read_to("come back with: ")
-  player.rejoin_line = player.read_to("\n")
+  welcome = player.read_to("\n")
+  player.rejoin_line = welcome.cut_text("come back with: ").1
+    else panic("{name} couldn't join {town}: {welcome}")
   _ = player.read_to("In town")
   player
 }
@@ -68,11 +70,27 @@ pub fn check_turns(edit player: Player, turn_time: Duration, max_overrun: Durati
   }
 }
 
-pub fn with_server<E>(flags: List<Text>, script: fn(net.Port) fails E) {
+// Runs `work` while these players, who are remodeling, ask for `pay` and have to be answered.
+pub fn while_asking_pay<E>(edit players: List<Player>, work: fn() fails E) {
+  tasks.cancel_when_with(edit players, work, askers => tasks.each(edit askers, (_, player) => {
+    while tasks.sleep(200ms) is :woke {
+      {
+        player.say("pay")
+        _ = player.read_to("would get")
+      } catch why {
+        if not tasks.is_canceled() { panic("a seated player was cut off: {why}") }
+      }
+    }
+  }))
+}
+
+pub fn with_server<E>(flags: List<Text>, megabytes: Int? = none, script: fn(net.Port) fails E) {
   program = Env.get("PROGRAM") else panic("PROGRAM isn't set")
   port = settings.port("PORT") else panic("PORT isn't set")
   command = exec.any_program(program, flags + ["--listen", "127.0.0.1:{port}"])
-  :started(server) = exec.start(command, exec.Start { output: :pipe, error: :inherit })
+  var env = List<exec.Variable>()
+  if megabytes is some(size) { env.push(exec.Variable { name: "STET_MEMORY", value: "{size}M" }) }
+  :started(server) = exec.start(command, exec.Start { output: :pipe, error: :inherit, env })
     else panic("the server didn't start")
   if Exec.stream(server, :output)?.next() is none { panic("the server didn't start") }
 

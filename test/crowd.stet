@@ -14,19 +14,6 @@ const busy_games = 200
 const watched_games = 40
 const visitors = 50
 
-// Asks questions as fast as the server answers them, until it's canceled.
-fn pester(player: Player) {
-  questions = "look\nhouse\npay\n".repeat(100)
-  tasks.cancel_when(
-    () => {
-      while player.socket.next() is not none {}
-    } catch _ {},
-    () => {
-      loop { player.say(questions) }
-    } catch _ {},
-  )
-}
-
 // Starts and leaves one game after another, until it's canceled. Each displaces a town.
 fn churn(port: net.Port, visitor: Int) {
   var games = 0
@@ -77,7 +64,7 @@ fn main() {
         check_turns(edit players[0], turn_time, max_overrun)
       }),
       () => tasks.cancel_when(
-        () => tasks.each_index(busy.size, index => pester(busy[index])),
+        () => tasks.each_index(busy.size, index => busy[index].pester("look\nhouse\npay")),
         () => tasks.each_index(visitors, visitor => churn(port, visitor)),
       ),
     )

@@ -22,8 +22,8 @@ pub fn join(port: net.Port, name: Str, town: Str) -> Player {
   var player = connect(port)
   player.say("join {name} {town}")
   welcome = player.read_to("\n")
-  player.rejoin_line = welcome.cut_text("come back with: ").1
-    else panic("{name} couldn't join {town}: {welcome}")
+  player.rejoin_line =
+    welcome.cut_text("come back with: ").1 else panic("{name} couldn't join {town}: {welcome}")
   _ = player.read_to("In town")
   player
 }
@@ -40,6 +40,28 @@ pub fn start_game(port: net.Port, town: Str) -> List<Player> {
 }
 
 pub fn Player.say(self, line: Str) { @socket.add("{line}\n".bytes) }
+
+// Repeats these lines without reading, until it's canceled or the server is far behind with them.
+pub fn Player.keep_saying(self, lines: Str) {
+  batch = "{lines}\n".repeat(100)
+  loop {
+    @socket.add(batch.bytes) catch why {
+      if why.cause is :gone { panic("a seated visitor was cut off: {why}") }
+      return
+    }
+  }
+}
+
+// Reads until it's canceled.
+pub fn Player.ignore_replies(self) {
+  while (@socket.next() catch _ { none }) is not none {}
+  if not tasks.is_canceled() { panic("a seated visitor was cut off") }
+}
+
+// Repeats these lines as fast as the server answers them, until it's canceled.
+pub fn Player.pester(self, lines: Str) {
+  _ = tasks.all(() => @ignore_replies(), () => @keep_saying(lines))
+}
 
 // Returns what comes before the next `marker`, and skips the marker.
 pub fn Player.read_to(edit self, marker: Str) -> Text {
@@ -89,7 +111,10 @@ pub fn with_server<E>(flags: List<Text>, megabytes: Int? = none, script: fn(net.
   port = settings.port("PORT") else panic("PORT isn't set")
   command = exec.any_program(program, flags + ["--listen", "127.0.0.1:{port}"])
   var env = List<exec.Variable>()
-  if megabytes is some(size) { env.push(exec.Variable { name: "STET_MEMORY", value: "{size}M" }) }
+  if megabytes is some(size) {
+    env.push(exec.Variable { name: "STET_MEMORY", value: "{size}M" })
+  }
+
   :started(server) = exec.start(command, exec.Start { output: :pipe, error: :inherit, env })
     else panic("the server didn't start")
   if Exec.stream(server, :output)?.next() is none { panic("the server didn't start") }

@@ -15,8 +15,8 @@
 4. Bricking up a window never brightens a room.
 5. The assessor never gets more than half of the tax, and a darker town never pays a larger share.
 6. Nobody sees or changes my remodeling before the year ends. How long a reply takes needs no test.
-7. Nobody can stall a game by going silent or leaving, and turns end on time on a crowded server,
-   even while a visitor keeps a full one churning, or keeps many computer players thinking.
+7. Nobody can stall a game by going silent or leaving. A visitor who fills the server, or keeps it
+   busy, doesn't cut me off or hold up my turns, however little memory it has.
 8. A finished game's result never changes, and is what its players were told when it ended.
 9. A key shows only its own game's result, and never takes another player's seat.
 10. A computer player never cheats. It makes only moves that I could make in its seat, and nothing
@@ -66,9 +66,10 @@
   a reply stuck unread for a minute, or for ten minutes of silence before joining or partway through
   a line.
 - A new connection is let in even while others keep the server busy.
-- The server holds 10,000 towns, counting those that hold only a result. When it's full, a new town
-  displaces just one other: of those with nobody connected, the one that was founded last. If every
-  town has someone connected, the new one is refused. There's no limit for each address.
+- The server holds 10,000 towns, or ten for each MB of its memory if that's fewer, counting those that
+  hold only a result. When it's full, a new town displaces just one other: of those with nobody
+  connected, the one that was founded last. If every town has someone connected, the new one is
+  refused. Memory never stops anyone joining a town that's open. There's no limit for each address.
 - A town is founded by the `join` that finds it closed. Rejoining, or starting another game, doesn't
   make it newer. Someone who has only been sent its result isn't connected to it.
 - A computer player takes the first name that's free in town of wren, hooke, pepys, defoe, locke and

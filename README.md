@@ -20,6 +20,18 @@ displaces their own. That can't protect every game. If all your players are cut 
 server, your game or result is safe only while some newer town has nobody connected. It can be lost
 if your town was founded after the visitor's, or if they stay connected in all of theirs.
 
+10,000 towns need 1,000 MB of memory, counting what's kept for connections. With less, the server is
+full sooner: it holds ten towns for each MB. It also takes four connections for each MB, or about
+half of `ulimit -Hn` if that's fewer, and turns any more away, even if they've come to `rejoin`.
+Its memory is the container's or the machine's, unless you set it, as in `STET_MEMORY=256M`.
+
+| Memory | Towns | Connections |
+|-|-|-|
+| 64 MB | 640 | 256 |
+| 256 MB | 2,560 | 1,024 |
+| 1,000 MB | 10,000 | 4,000 |
+| 2,500 MB | 10,000 | 10,000 |
+
 ## Playing
 
 | Type | To |
@@ -148,6 +160,9 @@ The proofs are about one town and its game. These gaps apply to all of them:
   visitors keep founding towns. A game that's cut off outlasts 10,500 that are started and left.
   People can join, and their turns end within two seconds of the deadline, while 200 visitors play
   flat out against five hard players each, and while up to 10,000 such games are started and left.
+- **Memory.** With 256 MB, players are answered, and can join and rejoin, while a visitor holds 950
+  connections and abandons 12,000 towns. So they can with 32 MB, when it's full of the largest towns,
+  and of connections that play or ask flat out, stop reading or fall behind.
 
 ## The code
 

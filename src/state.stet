@@ -1,11 +1,18 @@
 // The state that all connections share: the towns, and what each client has yet to be sent. A
 // change runs on a draft, so if it fails or panics, the state stays as it was.
+import runtime
 import shared_state { SharedState, Table, Tx, Visitor }
 import tasks
 import ./refusal { Refusal }
 import ./town { Action, ClientId, NoSuchSeat, Town }
 
 const max_outbox_size = 64 << 10  // A client that falls further behind than this is disconnected.
+const most_towns = 10_000
+
+// The largest town takes 27 KB, so this is just over a quarter of the memory. The listener gives
+// half of it to connections, and the runtime starts to stop tasks at three quarters or so.
+const towns_per_megabyte = 10
+
 const output_added = tasks.Notify.new()
 
 pub shared port Shared = SharedState<State>
@@ -17,7 +24,7 @@ data Client { outbox: Outbox = Outbox {}, town: Text? = none }
 
 pub type State {
   turn_time: Duration,
-  max_towns: Int = 10_000,
+  max_towns: Int = most_towns,
   towns: Table<Text, Town> = Table(),
   // The towns with nobody connected, by number. Searching `towns` for each new one on a full server
   // would take long enough to hold up turns.
@@ -34,7 +41,15 @@ fn State.visit_tables(edit self, edit visitor: Visitor) {
 }
 
 pub fn new(turn_time: Duration) -> SharedState<State> {
-  shared_state.new(State { turn_time }, State.visit_tables)
+  max_towns = towns_that_fit(runtime.read(:memory_limit))
+  shared_state.new(State { turn_time, max_towns }, State.visit_tables)
+}
+
+// Each town has room to grow to its largest. Going by the memory in use as it's founded would leave
+// none for the games that are started later.
+fn towns_that_fit(memory_limit: Int?) -> Int {
+  bytes = memory_limit else return most_towns
+  min((bytes >> 20) * towns_per_megabyte, most_towns)
 }
 
 // Is woken whenever the client's outbox is added to.

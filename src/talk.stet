@@ -2,7 +2,6 @@
 import net
 import shared_state
 import tasks
-import server/config
 import server/listener
 import ./command
 import ./help
@@ -34,6 +33,7 @@ pub fn handle_connection(edit connection: listener.Connection) {
   loop {
     outbox = shared_state.change(Shared, (server, _) => server.take_outbox(session.client))
     connection.send(outbox.text)
+    connection.flush()  // Replies that were held back would take more than `memory_per_connection`.
     if outbox.is_last { return }
 
     connection.mark_idle()
@@ -58,7 +58,6 @@ fn run_line(edit connection: listener.Connection, client: ClientId, line: [u8]) 
     :in_town(action) =>
       shared_state.change(Shared, (server, tx) => server.act(edit tx, client, action))
     :join(name, town) => {
-      if not config.has_memory_for_growth() { fail Refusal { reason: "The server is full." } }
       shared_state.change(Shared, (server, tx) => server.join(edit tx, client, name, town))
       connection.idle_timeout = forever  // A player may only listen. Keepalive drops a dead one.
     }

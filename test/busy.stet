@@ -28,13 +28,30 @@ fn seat_visitors(port: net.Port) -> List<Player> {
   players
 }
 
-// Sends more than the server can get through in this test, and reads the replies.
-fn ask_pay(player: Player) {
-  player.say("pay\n".repeat(2000))
-  player.ignore_replies()
+// What a visitor keeps doing. Each takes a different way through the server.
+type Habit = ask_pay | play_flat_out | play_in_bursts | read_rules | make_mistakes | press_enter
+
+// Sends more than the server can get through, until it's canceled.
+fn indulge(player: Player, habit: Habit) {
+  game = "start\nlevy 1 3 7\n" + "done\n".repeat(6)
+  _ = tasks.all(
+    () => player.ignore_replies(),
+    () => {
+      match habit {
+        :ask_pay => player.say("pay\n".repeat(2000))
+        :play_flat_out => player.say(game.repeat(200))
+        :play_in_bursts => while tasks.sleep(3s) is :woke { player.say(game) }
+        :read_rules => player.say("rules\n".repeat(2000))
+        :make_mistakes => player.say("dance\nundo\n".repeat(1000))
+        :press_enter => player.say("\n".repeat(8000))
+      } catch why {
+        if not tasks.is_canceled() { panic("a visitor was cut off: {why}") }
+      }
+    },
+  )
 }
 
-// Two people arrive, invite these computer players, start a game and stay silent.
+// Two people arrive, invite computer players, start a game and stay silent.
 fn watch_turns(port: net.Port, town: Str, invitations: Str) {
   :whole(seated) = tasks.within(max_time_to_join, () => found_town(port, town))
     else panic("two people couldn't join")
@@ -43,24 +60,26 @@ fn watch_turns(port: net.Port, town: Str, invitations: Str) {
   check_turns(edit players[0], turn_time, max_overrun)
 }
 
+fn check_under_load(habits: [Habit]) {
+  invitations: List<Text> = ["", "invite easy", "invite hard", "invite hard\n".repeat(4)]
+  with_server(["--turn-seconds", "{turn_time.seconds()}"], port => {
+    busy = seat_visitors(port)
+    tasks.cancel_when(
+      () => tasks.each_index(2 * invitations.size, town => {
+        _ = tasks.sleep(2s + 1ms * Random.below(turn_time.ms()))
+        watch_turns(port, "quiet{town}", invitations[town / 2])
+      }),
+      () => tasks.each_index(visitors, index => indulge(busy[index], habits[index % habits.size])),
+    )
+  })
+}
+
 fn main() {
   if Process.resource_limit(:files) is :ok(files, _) and files < 2 * visitors + 500 {
     io.save(settings.path("SKIP_FILE") else panic("SKIP_FILE isn't set"), "too few open files")
     return
   }
 
-  with_server(["--turn-seconds", "{turn_time.seconds()}"], port => {
-    busy = seat_visitors(port)
-    tasks.cancel_when(
-      () => {
-        _ = tasks.sleep(2s)
-        tasks.map(["", "invite easy"], invitations => {
-          watch_turns(port, "quiet{invitations.size}", invitations)
-        })
-      },
-      () => tasks.each_index(busy.size, index => ask_pay(busy[index])) catch why {
-        panic("a visitor was cut off: {why}")
-      },
-    )
-  })
+  check_under_load([:ask_pay])
+  check_under_load(Habit.all)
 }

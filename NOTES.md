@@ -65,7 +65,8 @@
 - A connection is closed for a line over 256 bytes, for falling 64 KB behind in reading, for leaving
   a reply stuck unread for a minute, or for ten minutes of silence before joining or partway through
   a line.
-- A new connection is let in even while others keep the server busy.
+- A new connection is let in even while others keep the server busy. Every line waits its turn, even
+  a blank or mistyped one, and it counts as arriving when it's run. Time in the queue isn't a pause.
 - The server holds 10,000 towns, or ten for each MB of its memory if that's fewer, counting those that
   hold only a result. When it's full, a new town displaces just one other: of those with nobody
   connected, the one that was founded last. If every town has someone connected, the new one is

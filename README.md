@@ -101,6 +101,13 @@ A year with five hard players takes the server about half a millisecond. If some
 visitors all play such games with five-second turns, it falls behind, and turns can run about three
 seconds over in towns that have computer players. Other towns have a clock of their own.
 
+## A busy server
+
+There's no limit on how fast anyone may type, or for each address. But when lines have to wait, the
+server takes them by turns: one from the connection that has sent fewest since it last paused for a
+second, and then the one that has waited longest. So a person's line goes ahead of a flood, and no
+line is refused or waits forever. You're still sent your town's news while yours waits.
+
 ## What's proved
 
 The proofs are about one town and its game. These gaps apply to all of them:
@@ -169,8 +176,8 @@ The proofs are about one town and its game. These gaps apply to all of them:
 In src/, the rules are `house`, `daylight`, `counting`, `tax`, `pay`, `deal`, `draft`, `year_end`
 and `game`. The words are `command`, `help`, `drawing`, `report` and `briefing`. `town` seats the
 players and times their turns, `outcome` is a finished game's result, `state` holds the towns and
-outboxes, and `talk` runs a connection. `computer` gives a computer player's moves, which `assessor`
-and `remodeler` search for with `estimate`.
+outboxes, `talk` runs a connection, and `usher` says whose line is run next. `computer` gives a
+computer player's moves, which `assessor` and `remodeler` search for with `estimate`.
 
 Each module's tests are beside it. `audit.tests` and `by_hand.tests` check what's printed, and
 `samples.tests` and `wire.tests` are helpers. The scripts in test/ run the built server.

@@ -5,6 +5,7 @@ import tasks
 import server/listener
 import ./state { Shared }
 import ./talk
+import ./usher { Usher }
 
 type TurnSeconds = Int where 1 <= it <= 86_400
 
@@ -16,7 +17,7 @@ data Options is cli.Cli {
 // The exit code is 2 for a bad option, and 1 for any other failure.
 fn main() {
   Options { listen: address, turn_seconds } = cli.read<Options>("window-tax")
-  with Shared = state.new(Duration.from_seconds(turn_seconds)) {
+  with Shared = state.new(Duration.from_seconds(turn_seconds)), Usher = usher.new() {
     has_listened = listener.serve(
       address.host,
       address.port,
@@ -24,7 +25,7 @@ fn main() {
       port => Console.line("listening on {address.line_with_port(port)}"),
       connection => talk.handle_connection(edit connection),
       talk.send_goodbye,
-      background: state.keep_time,
+      background: () => { _ = tasks.all(state.keep_time, usher.keep_calling) },
     )
     if not has_listened { tasks.quit(1) }
   }

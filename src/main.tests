@@ -56,6 +56,15 @@ test "of those who join at once, one gets each name and six get seats" with scen
   })
 }
 
+test "when many send lines at once, each gets every reply, in order" with scenarios {
+  with_server(() => {
+    lines = List.filled_by(30, index => "dismiss n{index}")
+    replies = List.filled_by(30, index => "! No computer player here is called n{index}.\n")
+    heard = tasks.map_index(100, i => send("v{i}", "join ann town{i}\n{lines.join("\n")}"))
+    expect heard.all(text => text.ends_with(invite_hint + replies.join("")))
+  })
+}
+
 test "a silent stranger is dropped, but a player may wait for friends" with scenarios {
   with_server(() => {
     _ = receive("stranger")

@@ -8,6 +8,7 @@ import ./help
 import ./refusal { Refusal }
 import ./state { Shared }
 import ./town { ClientId, NoSuchSeat }
+import ./usher { Streak, Usher }
 
 const max_line_size = 256
 
@@ -30,18 +31,18 @@ fn disconnect(client: ClientId) {
 pub fn handle_connection(edit connection: listener.Connection) {
   session = Session { client: shared_state.change(Shared, (server, _) => server.connect()) }
   connection.send(help.greeting)
-  loop {
-    outbox = shared_state.change(Shared, (server, _) => server.take_outbox(session.client))
-    connection.send(outbox.text)
-    connection.flush()  // Replies that were held back would take more than `memory_per_connection`.
-    if outbox.is_last { return }
-
+  var streak = Streak()
+  while send_outbox(edit connection, session.client) {
     connection.mark_idle()
     line = connection.read_line_or(
       max_line_size,
       state.output_for(session.client),
-      () => shared_state.read(Shared, server => server.has_output(session.client)),
+      () => has_output(session.client),
     ) else continue
+
+    arrived = Clock.monotonic()
+    if not wait_for_turn(edit connection, session.client, streak.length(arrived)) { return }
+    streak.add(arrived, Clock.monotonic())
 
     goes_on = run_line(edit connection, session.client, line) catch Refusal(refusal) {
       connection.send("{refusal.line()}\n")
@@ -50,6 +51,31 @@ pub fn handle_connection(edit connection: listener.Connection) {
 
     if not goes_on { return }
   }
+}
+
+fn has_output(client: ClientId) -> Bool {
+  shared_state.read(Shared, server => server.has_output(client))
+}
+
+// Returns false if the connection should end.
+fn send_outbox(edit connection: listener.Connection, client: ClientId) -> Bool {
+  outbox = shared_state.change(Shared, (server, _) => server.take_outbox(client))
+  connection.send(outbox.text)
+  connection.flush()  // Replies that were held back would take more than `memory_per_connection`.
+  not outbox.is_last
+}
+
+// The client is still sent its news meanwhile. Returns false if the connection should end.
+fn wait_for_turn(edit connection: listener.Connection, client: ClientId, streak: Int) -> Bool {
+  ticket = Usher.enter(client, streak)
+  while Usher.is_waiting(ticket) {
+    is_woken = state.output_for(client)
+      .wait_until(forever, () => not Usher.is_waiting(ticket) or has_output(client))
+    if not is_woken { fail listener.EndReason.draining }
+    if not send_outbox(edit connection, client) { return false }
+  }
+
+  true
 }
 
 // Returns false if the connection should end.

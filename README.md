@@ -97,16 +97,18 @@ scored as people are. A person who joins a town of six takes the place of the on
 Net is the year's daylight, less tax and builder. Computer players move at once, stay for the next
 game, and leave with the last person. A game that every person has left ends after two minutes.
 
-A year with five hard players takes the server about half a millisecond. If some 10,000 connected
-visitors all play such games with five-second turns, it falls behind, and turns can run about three
-seconds over in towns that have computer players. Other towns have a clock of their own.
-
 ## A busy server
 
 There's no limit on how fast anyone may type, or for each address. But when lines have to wait, the
 server takes them by turns: one from the connection that has sent fewest since it last paused for a
 second, and then the one that has waited longest. So a person's line goes ahead of a flood, and no
 line is refused or waits forever. You're still sent your town's news while yours waits.
+
+Ending a turn doesn't wait in that queue. A year with five hard players takes the server about half a
+millisecond, so 9,000 such games with five-second turns use most of one core. Even then, turns ran at
+most about a second over in every town that we timed. On a slower machine, or with shorter turns,
+those games fall behind, and so does any other with as many hard players. The rest aren't held up,
+since there's a clock for each number of hard players.
 
 ## What's proved
 
@@ -167,6 +169,10 @@ The proofs are about one town and its game. These gaps apply to all of them:
   visitors keep founding towns. A game that's cut off outlasts 10,500 that are started and left.
   People can join, and their turns end within two seconds of the deadline, while 200 visitors play
   flat out against five hard players each, and while up to 10,000 such games are started and left.
+- **A busy server.** People join within ten seconds, and their turns end within three of the deadline,
+  in towns with no computer player, an easy one, or up to four hard ones. Meanwhile 9,000 connections,
+  each against five hard players, ask for `pay` without pause, and then flood it in six ways at once.
+  The order of the queue is compared with a plain list.
 - **Memory.** With 256 MB, players are answered, and can join and rejoin, while a visitor holds 950
   connections and abandons 12,000 towns. So they can with 32 MB, when it's full of the largest towns,
   and of connections that play or ask flat out, stop reading or fall behind.

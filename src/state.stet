@@ -4,7 +4,7 @@ import runtime
 import shared_state { SharedState, Table, Tx, Visitor }
 import tasks
 import ./refusal { Refusal }
-import ./town { Action, ClientId, NoSuchSeat, Town }
+import ./town { Action, ClientId, NoSuchSeat, Town, max_players }
 
 const max_outbox_size = 64 << 10  // A client that falls further behind than this is disconnected.
 const most_towns = 10_000
@@ -13,6 +13,8 @@ const most_towns = 10_000
 // half of it to connections, and the runtime starts to stop tasks at three quarters or so.
 const towns_per_megabyte = 10
 
+const tick_time = 1s
+const max_ticks_at_once = 32  // Lines and other clocks wait while these run.
 const output_added = tasks.Notify.new()
 
 pub shared port Shared = SharedState<State>
@@ -149,37 +151,33 @@ fn State.tick(edit self, edit tx: Tx, town: Str) {
   @take_census(town)
 }
 
-// A tick takes far longer if it sets computer players thinking, and a visitor can leave thousands
-// of such games to run out of time together. So each kind of town has its own clock, which doesn't
-// wait for the others' ticks.
-table Kind          | max_ticks_at_once: Int {
-  without_computers | 1000  // Each has a task, which needs memory.
-  with_computers    | 100   // Other clocks wait while a batch of these runs.
-  left_to_computers | 100
-}
-
-fn kind_of(town: Town) -> Kind {
-  if not town.has_computers() { return :without_computers }
-  if town.has_anyone_here() { :with_computers } else { :left_to_computers }
+// A tick takes far longer for each hard player that it sets thinking, and a visitor can have
+// thousands of such games run out of time together. So there's a clock for each number of hard
+// players, and a last one for towns with nobody connected. None waits for the others' ticks.
+fn clock_of(town: Town) -> Int {
+  if town.has_anyone_here() { town.hard_players() } else { max_players }
 }
 
 // Ends overdue turns and closes deserted towns, until the server stops.
-pub fn keep_time() {
-  tasks.each_index(Kind.all.size, index => keep_time_in(Kind.all[index]))
+pub fn keep_time() { tasks.each_index(max_players + 1, clock => run_clock(clock)) }
+
+fn run_clock(clock: Int) {
+  var rest = tick_time
+  while tasks.sleep(rest) is :woke {
+    now = Clock.monotonic()
+    due = shared_state.read(Shared, state => state.due_towns(clock, now))
+
+    // An isolated call waits for a round of the other tasks, so several are made at once.
+    tasks.each_index(due.size, max_tasks: max_ticks_at_once, index => tick_town(due[index]))
+    rest = max(now + tick_time - Clock.monotonic(), 0s)
+  }
 }
 
-fn keep_time_in(kind: Kind) {
-  while tasks.sleep(1s) is :woke {
-    now = Clock.monotonic()
-    due = shared_state.read(
-      Shared,
-      state => state.towns.keys_where((_, town) => town.needs_tick(now) and kind_of(town) == kind),
-    )
-
-    // An isolated call waits its turn behind every busy connection. If these were made one after
-    // another, a crowded server's turns would run over by minutes.
-    tasks.each_index(due.size, max_tasks: kind.max_ticks_at_once, index => tick_town(due[index]))
-  }
+// The most overdue come first.
+fn State.due_towns(self, clock: Int, now: MonotonicTime) -> List<Text> {
+  @towns
+    .keys_where((_, town) => town.needs_tick(now) and clock_of(town) == clock)
+    .sorted_by(name => @towns.at(name).deadline)
 }
 
 // A panic here holds up no other town.

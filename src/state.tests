@@ -132,6 +132,21 @@ test "a tick that panics changes nothing, and other towns' turns still end" {
   }
 }
 
+test "a turn ends on time with any number of hard players, whether or not anyone is connected" {
+  (hard_players, stays) = (each(1..=5), each(false, true))
+  var state = State { turn_time: 10s }, tx = Tx.for_test()
+  ann = state.seat(edit tx, "ann", "bath")
+  for _ in 0..hard_players { state.act(edit tx, ann, :invite(:hard)) }
+  state.act(edit tx, ann, :start)
+  if not stays { state.disconnect(edit tx, ann) }
+
+  deadline = state.towns.at("bath").deadline
+  with Shared = shared_state.new(state, State.visit_tables) {
+    _ = tasks.within(12s, keep_time)
+    expect shared_state.read(Shared, server => server.towns.at("bath").deadline) >= deadline + 10s
+  }
+}
+
 // A game of three, in which each player keeps to their own seat.
 type Trio { state: State, clients: List<ClientId>, keys: List<Text> }
 

@@ -14,7 +14,7 @@ import ./outcome { Outcome }
 import ./refusal { Refusal }
 
 const min_players = 2
-const max_players = 6
+pub const max_players = 6
 const absence_limit = 2m  // After this, the game stops waiting for a player who has gone away.
 const reminder_time = 30s
 const late_done_time = 10s  // How long after being cut short a `done` is taken to be for that year.
@@ -42,7 +42,7 @@ pub type Town {
   name: Text,
   pub readonly number: Int,  // A town that was founded later has a higher one.
   turn_time: Duration,
-  deadline: MonotonicTime,  // when the turn ends, if there's a game
+  pub readonly deadline: MonotonicTime,  // when the turn ends, if there's a game
   has_reminded: Bool = false,
   seats: List<Seat> = [],
   game: Game? = none,
@@ -165,7 +165,7 @@ fn Seat.name_and_level(self) -> Text {
 
 pub fn Town.has_anyone_here(self) -> Bool { @seats.any(seat => seat.presence is :here(_)) }
 
-pub fn Town.has_computers(self) -> Bool { @seats.any(seat => seat.is_computer()) }
+pub fn Town.hard_players(self) -> Int { @seats.count(seat => seat.presence == :computer(:hard)) }
 
 fn Town.is_deserted(self, now: MonotonicTime) -> Bool {
   @seats.all(seat => seat.is_computer() or seat.is_abandoned(now))

@@ -733,6 +733,59 @@ test "a last year that its one person leaves is finished, and the computer playe
   })
 }
 
+const abandoned = "Your last game was abandoned, and has no result. This is the one before it.\n"
+
+// Ann, bob and wren finish a game. Bob leaves, and ann starts another. Returns their `rejoin`
+// lines, and the first game's scores and winner.
+fn start_second_game() -> (List<Text>, Text) {
+  rejoins = ["ann", "bob"].map(name => rejoin_line(send(name, "join {name} bath")))
+  _ = send("ann", "invite\nstart")
+  var heard = ""
+  for year in 0..6 {
+    if year % 3 < 2 { _ = send(["ann", "bob"][year % 3], "levy 1 3 7") }
+    _ = send("bob", "done")
+    heard = send("ann", "done")
+  }
+
+  _ = send("bob", "quit")
+  expect send("ann", "start").contains("== 1696, year 1 of 6")
+  (copy rejoins[..], final_scores(heard))
+}
+
+test "a key whose last game was abandoned says so, before the earlier game's result"
+    with scenarios {
+  with_server(() => {
+    (rejoins, scores) = start_second_game()
+    close("ann")
+    wait(3m)
+    for name in ["ann2", "bob2"] { _ = receive(name) }
+    for _ in 0..2 {
+      expect send("ann2", rejoins[0]) == abandoned + scores
+      expect send("bob2", rejoins[1]) == scores
+      wait(3m)
+    }
+
+    wait(1m)
+    expect send("ann2", rejoins[0]) == no_seat
+    expect send("bob2", rejoins[1]) == no_seat
+  })
+}
+
+test "a key whose last game was finished without its player gives just that game's result"
+    with scenarios {
+  with_server(() => {
+    (rejoins, first_scores) = start_second_game()
+    for _ in 0..2 { _ = send("ann", "levy 1 3 7\ndone\ndone") }
+    expect send("ann", "levy 1 3 7\ndone").contains("year 6 of 6")
+    close("ann")
+    wait(3m)
+    _ = receive("ann2")
+    reply = send("ann2", rejoins[0])
+    expect reply.starts_with(first_scores.cut('\n').0) and reply.contains("The tax is repealed")
+    expect not reply.contains("bob")
+  })
+}
+
 // Deals ann and bob houses with 9 and 10 openings outside the north wall. Her cards 1, 4 and 7
 // count every opening, charge 4 on each and exempt that wall.
 fn with_known_game(scenario: fn()) {

@@ -239,6 +239,7 @@ test "bob and cat can't tell what ann has ordered, whatever anyone does" (
 }
 
 const no_seat = "no seat"
+const abandoned = "Your last game was abandoned, and has no result. This is the one before it.\n"
 
 // Runs a line as a connection does, and returns the refusal if it fails. That changes nothing.
 fn State.type_line(edit self, client: ClientId, line: Str) -> Text? {
@@ -268,21 +269,29 @@ fn State.say(edit self, client: ClientId, line: Str) -> Text {
 fn key_in(welcome: Str) -> Text { welcome.cut('\n').0.last_bytes(32) }
 
 // Someone who has joined bath. If they join again, even under the same name, they're someone else.
-data Guest { name: Text, key: Text, presence: Whereabouts, last_bill: Text? = none }
+data Guest {
+  name: Text,
+  key: Text,
+  presence: Whereabouts,
+  last_game: Int? = none,  // Games are numbered as they start.
+  last_bill: Text? = none,
+}
+
 type Whereabouts = connected(ClientId) | away(since: MonotonicTime) | seatless
 
 // What the players were told when a game ended.
-data Told { keys: List<Text>, scores: Text, at: MonotonicTime }
+data Told { game: Int, keys: List<Text>, scores: Text, at: MonotonicTime }
 
 // A town, and beside it what its guests know from what they've done and heard. No turn runs out.
 type Club {
   state: State = State { turn_time: 1000h },
   guests: List<Guest> = [],
+  games: Int = 0,
   is_playing: Bool = false,
   latest: Told? = none,
 }
 
-type Event = join(Who) | leave(u8) | rejoin(u8) | start | play_out | wait(Minutes)
+type Event = join(Who) | leave(u8) | rejoin(u8) | start | play_out | desert | wait(Minutes)
 type Minutes = Int where 1 <= it <= 11
 type Events = List<Event> where it.size <= 12
 
@@ -335,7 +344,13 @@ fn Club.play_out(edit self) {
   }
 
   keys = @guests.filter(guest => guest.presence is not :seatless).map(guest => copy guest.key)
-  @latest = Told { keys, scores: scores else panic("no scores"), at: Clock.monotonic() }
+  @latest = Told {
+    game: @games,
+    keys,
+    scores: scores else panic("no scores"),
+    at: Clock.monotonic(),
+  }
+
   @is_playing = false
   for edit guest in @guests {
     if guest.presence is :away(_) { (guest.presence, guest.last_bill) = (:seatless, none) }
@@ -360,9 +375,17 @@ fn Club.undergo(edit self, event: Event) {
     }
     :start => if @connected().size >= 2 {
       _ = @state.type_line(@connected()[0], "start")
+      if not @is_playing { @games += 1 }
       @is_playing = true
+      for edit guest in @guests {
+        if guest.presence is not :seatless { guest.last_game = @games }
+      }
     }
     :play_out => @play_out()
+    :desert => {
+      for pick in 0..@guests.size { @undergo(:leave(u8(pick))) }
+      @wait(2m)
+    }
     :wait(minutes) => @wait(1m * minutes)
   }
 
@@ -383,7 +406,8 @@ fn Club.check_key(self, guest: Guest) {
   }
 
   if @played_latest(guest) and @latest is some(told) and Clock.monotonic() - told.at < 10m {
-    expect reply == told.scores
+    // Scores come alone only if they're those of the last game that this guest played.
+    expect reply == if guest.last_game == told.game { told.scores } else { abandoned + told.scores }
   } else {
     expect reply == no_seat
   }
@@ -419,7 +443,10 @@ test "whoever comes and goes, a result is what its players were told, and is sho
 ) {
   var club = Club {}
   opening: List<Event> = [:join(0), :join(1), :join(2), :start]
-  for event in opening + before + [:play_out] + between + [:start] + after + [:play_out] {
+
+  // Other people's game, which is abandoned too, changes nothing for the earlier ones.
+  closing: List<Event> = [:play_out, :start, :desert, :join(0), :join(1), :start, :desert]
+  for event in opening + before + [:play_out] + between + [:start] + after + closing {
     club.undergo(event)
     for guest in club.guests {
       club.check_key(guest)

@@ -18,7 +18,8 @@
 7. Nobody can stall a game by going silent or leaving. A visitor who fills the server, or keeps it
    busy, doesn't cut me off or hold up my turns, however little memory it has.
 8. A finished game's result never changes, and is what its players were told when it ended.
-9. A key shows only its own game's result, and never takes another player's seat.
+9. A key shows only its own game's result, and never takes another player's seat. It never passes off
+   an earlier game's result as that of my last game.
 10. A computer player never cheats. It makes only moves that I could make in its seat, and nothing
     that I order or undo affects its moves before the year ends.
 11. Computer players alone never keep a game going or a town open.
@@ -59,6 +60,9 @@
   of its players, even one who has left. Someone who joined afterward can't, under any name.
 - A town keeps only its latest result, which holds no seat and no name. After ten minutes its keys
   are wrong keys, except for players who still have a seat.
+- If a key was in a later game that had no result, its scores come after "Your last game was
+  abandoned, and has no result. This is the one before it." The ten minutes still count from the
+  finished game's end. Someone who leaves and joins again has a new key, and their old one isn't told.
 - A player who is sent a result by `rejoin` stays connected, outside the town. Nobody else is told.
 - A name or a town is up to 12 ASCII letters and digits. Case is ignored everywhere.
 - A mistyped command gets a line that begins with `!`, and the connection stays open.

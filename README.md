@@ -82,6 +82,8 @@ Its memory is the container's or the machine's, unless you set it, as in `STET_M
   eight years, so that everyone is the assessor equally often.
 - **After a game,** its players can still use `scores`, `bill` and `house` until the next `start`.
   If you've lost your seat, `rejoin` gives you the final scores and the winner for ten minutes.
+  A later game in the same town replaces that result when it finishes, even within the ten minutes.
+  If you played in a later one that was abandoned, a line before the scores says so.
 
 ## Computer players
 
@@ -140,7 +142,7 @@ The proofs are about one town and its game. These gaps apply to all of them:
 | Each turn starts with its full time, and nothing that a player does puts off its deadline. If you're connected, no tick ends your turn before the deadline, and the first one after it does. No turn is played twice, and a year has just two | The reminder, and how long the game waits for one absent player |
 | If a tick ends your remodeling and the game goes on, the time is noted. Your first `done` within ten seconds of that is refused, and changes nothing in the game. Any other `done` finishes your remodeling | That the note is kept for those ten seconds, and that nobody else gets one |
 | A town's result changes only when a game ends. If anyone is connected then, the town is left with a finished game's result, under those players' names and keys | That it's the game just played, and not an earlier one between the same players, and that its figures are the ones that they were told |
-| A key without a seat gets the result's scores just when it's one of that result's keys, and comes within ten minutes. Between games, `scores`, `bill` and `house` answer only the result's own players, each as themselves | That those players do get an answer to the three commands |
+| A key without a seat gets the result's scores just when it's one of that result's keys, and comes within ten minutes. If a tick abandons a later game that the key was in, a line says so first, until the next result. No other key gets that line. Between games, `scores`, `bill` and `house` answer only the result's own players, each as themselves | That those players do get an answer to the three commands |
 | A computer player chooses the same moves whatever anyone else has ordered or undone that year. The rules above about levying, jobs and bills hold for it too | That the town plays just the moves that it chose, and that they're as good as its level says |
 | After any command or tick, the game isn't waiting for a computer player. Its moves never use up a person's turn, or change that person's cards or jobs | How long its thinking takes |
 | Once every person has been away for two minutes, the next tick ends the game. Between games, computer players leave with the last person. A computer player has no key, and neither `join` nor `dismiss` removes a person | Which computer player arrives or leaves |

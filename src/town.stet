@@ -19,6 +19,9 @@ const absence_limit = 2m  // After this, the game stops waiting for a player who
 const reminder_time = 30s
 const late_done_time = 10s  // How long after being cut short a `done` is taken to be for that year.
 
+const abandoned_warning =
+  "Your last game was abandoned, and has no result. This is the one before it.\n"
+
 // Identifies a connection, and is never reused.
 pub type ClientId = Int
 
@@ -47,6 +50,7 @@ pub type Town {
   seats: List<Seat> = [],
   game: Game? = none,
   outcome: Frozen<Outcome>? = none,  // of the latest game to finish
+  played_since: List<Text> = [],     // its keys that were in a later game, which was abandoned
   mail: List<Message> = [],
 }
   // During a game, the seats are in the order of its players.
@@ -113,12 +117,31 @@ spec fn keeps_seats(before: Town, after: Town) -> Bool {
 }
 
 // Whether a game that ended has left its result, and nothing else has changed the result. Only a
-// game with nobody connected may be dropped without one.
+// game with nobody connected may be dropped without one, and then its players are noted.
 spec fn keeps_result(before: Town, after: Town) -> Bool {
   is_unchanged = identical(after.outcome, before.outcome)
-  if before.game is none or after.game is not none { return is_unchanged }
-  (is_unchanged and every seat in before.seats { seat.presence is not :here(_) })
-    or (after.outcome is some(outcome) and is_result_for(before.seats, outcome))
+  if before.game is none or after.game is not none {
+    return is_unchanged and after.played_since == before.played_since
+  }
+
+  (is_unchanged
+      and notes_abandoned_game(before, after)
+      and every seat in before.seats { seat.presence is not :here(_) })
+    or (after.outcome is some(outcome)
+      and is_result_for(before.seats, outcome)
+      and after.played_since.is_empty())
+}
+
+// Whether the keys that were in both the result and this game have been noted, and no others.
+spec fn notes_abandoned_game(before: Town, after: Town) -> Bool {
+  opaque
+  every key: Text {
+    after.played_since.has(key)
+      == (before.played_since.has(key)
+        or (before.outcome is some(latest)
+          and latest.keys.has(key)
+          and any seat in before.seats { seat.key == key }))
+  }
 }
 
 spec fn is_result_for(seats: [Seat], outcome: Outcome) -> Bool {
@@ -252,6 +275,7 @@ fn Town.seat_with(self, key: Str) -> Int? {
 }
 
 // Returns the final scores, if this is the key of one of their players who no longer has a seat.
+// They come after a warning if that player's last game was a later one.
 pub fn Town.scores_for(self, key: Str, now: MonotonicTime) -> Text? {
   claim (result is not none)
     == (@outcome is some(latest)
@@ -259,7 +283,13 @@ pub fn Town.scores_for(self, key: Str, now: MonotonicTime) -> Text? {
       and now - latest.ended < 10m
       and every seat in @seats { seat.key != key })
   claim if result is some(scores) {
-    @outcome is some(latest) and scores == briefing.final_scores(latest.game)
+    @outcome is some(latest)
+      and scores
+        == if @played_since.has(key) {
+          abandoned_warning + briefing.final_scores(latest.game)
+        } else {
+          briefing.final_scores(latest.game)
+        }
   }
 
   outcome = try @outcome
@@ -267,7 +297,8 @@ pub fn Town.scores_for(self, key: Str, now: MonotonicTime) -> Text? {
     return none
   }
 
-  briefing.final_scores(outcome.game)
+  scores = briefing.final_scores(outcome.game)
+  if @played_since.has(key) { abandoned_warning + scores } else { scores }
 }
 
 // Gives the seat that has this key to a new connection. Returns the one that still held it, if any,
@@ -524,6 +555,12 @@ spec fn is_computers_work(before: Town, after: Town) -> Bool {
     and (after.game is none or after.seats == before.seats)
 }
 
+proof fn computers_play_on(first: Town, second: Town, third: Town) {
+  require is_computers_work(first, second), is_computers_work(second, third)
+
+  claim is_computers_work(first, third)
+}
+
 // Computer players move as soon as they may, in the change that gave them the turn. So their time
 // never runs out, however busy the server is, and they remodel before any person has.
 fn Town.play_computers(edit self) {
@@ -539,7 +576,11 @@ fn Town.play_computers(edit self) {
       invariant is_computers_work(old self, self)
       invariant gives_full_turns(old self, self)
 
+      // As in `act`, each stage is proved apart.
+      spec waiting = self
       @play(seat, move) catch _ { panic("the game refused a computer player's move") }
+      prove is_computers_work(waiting, self)
+      proof computers_play_on(old self, waiting, self)
     }
   }
 }
@@ -556,6 +597,7 @@ fn Town.begin_turn(edit self) {
   if game.is_over() {
     @tell_all(briefing.situation(game, 0))
     @outcome = Frozen.of(Outcome(game, @seats.map(seat => seat.key), Clock.monotonic()))
+    @played_since = []
     @game = none
     @seats.retain(seat => seat.presence is not :away(_))
     @send_computers_home_if_alone()
@@ -575,6 +617,10 @@ fn Town.situation(self, seat: Int) -> Text {
 
 // Returns a player whom the game has waited for long enough.
 fn Town.overdue_seat(self, now: MonotonicTime) -> Int? {
+  claim if result is some(seat) {
+    0 <= seat < @seats.size and (now >= @deadline or @seats[seat].presence is :away(_))
+  }
+
   claim if @game is some(game) and not game.is_over() and now >= @deadline { result is not none }
   claim if @game is some(game)
       and not game.is_over()
@@ -683,6 +729,19 @@ fn Town.stop_waiting_for(edit self, seat: Int, now: MonotonicTime) {
   }
 }
 
+fn Town.abandon_game(edit self) {
+  claim notes_abandoned_game(old self, self)
+
+  if @outcome is some(latest) {
+    for seat in @seats {
+      if seat.key is some(key) and latest.keys.has(key) { @played_since.push(key) }
+    }
+  }
+
+  @game = none
+  @seats.clear()
+}
+
 // Does whatever has fallen due.
 pub fn Town.tick(edit self, now: MonotonicTime) {
   // A turn whose deadline has passed is ended.
@@ -708,11 +767,15 @@ pub fn Town.tick(edit self, now: MonotonicTime) {
     @game is none
   }
 
-  // If a deserted game were played out, years that nobody played would replace the town's result.
-  if @game is some(game) and not game.is_last_year() and @is_deserted(now) {
-    @game = none
-    @seats.clear()
+  // Before its last year, such a game is abandoned, and its players' keys are noted.
+  claim if old @game is some(was)
+      and not was.is_last_year()
+      and has_lost_its_people(old self, now) {
+    identical(@outcome, old @outcome) and notes_abandoned_game(old self, self)
   }
+
+  // If a deserted game were played out, years that nobody played would replace the town's result.
+  if @game is some(game) and not game.is_last_year() and @is_deserted(now) { @abandon_game() }
 
   while @overdue_seat(now) is some(seat) {
     // These carry the claims above, and the town's, from one overdue player to the next.

@@ -25,3 +25,16 @@ test "a player sees their own remodeling, and the neighbors see it when the year
 }
 
 expect answer(new_game(), 0, :house("cat")) fails Refusal { reason: "Nobody here is called cat." }
+
+test "the dairy's card says the same in the hand, in `try` and in the levied tax" {
+  var game = Game(["ann", "bob"], 1)
+  for seed in 2..100 {
+    if not answer(game, 0, :look).contains("dairy") { game = Game(["ann", "bob"], u64(seed)) }
+  }
+
+  card = "exemption  Windows wholly in the dairy are exempt.\n"
+  expect answer(game, 0, :look).contains(card)
+  expect answer(game, 0, :forecast([1, 3, 7, 8, 9])).contains(card)
+  game.levy(0, [1, 3, 7, 8, 9])
+  expect answer(game, 1, :look).contains(card)
+}

@@ -1,5 +1,5 @@
 import ./draft { Draft }
-import ./samples { bay_called, house_with }
+import ./samples { bay_called, house_with, sample_plan }
 import ./tax { Bracket }
 
 fn sample_tax() -> Tax {
@@ -33,6 +33,28 @@ test "an exemption frees the windows that its words describe" {
       .filter(line => line.contains("exempt"))
       .map(line => line.words().list().join(" "))
     == [freed]
+}
+
+test "a window in the dairy is exempt whatever else it lights, unless it reaches the pantry" {
+  var plan = sample_plan()
+  plan.purposes = [
+    :parlor,
+    :dairy,
+    :pantry,
+    :library,
+    :hall,
+    :kitchen,
+    :bedroom,
+    :nursery,
+    :workshop,
+  ]
+  for edit door in plan.doors { door.is_open = true }
+  var draft = Draft(House(plan, house_with("n3 n4 n5 s1 s3").is_open))
+  draft.order([:merge(bay_called("n4"))])
+  lines = itemized(year_end.account(sample_tax(), draft))
+    .lines()[..2]
+    .map(line => line.words().list().join(" "))
+  expect lines == ["n3 exempt: dairy 0", "n4+n5 dairy, pantry 5"]
 }
 
 test "a bill has a line for each window, and then the totals" {

@@ -59,10 +59,11 @@ fn joins(card: Str, house: Sketch, earlier: Int, bay: Int) -> Bool {
   }
 }
 
-// Returns the reason that a bill gives, if the card exempts the window.
+// Returns the reason that a bill gives, if the card exempts the window. Each reading has to do just
+// what its words say. These look at where the openings are, and never at where their light goes.
 fn excuse(card: Str, house: Sketch, window: [Int]) -> Text? {
   match card.words().list() {
-    ["Windows", "that", "light", "only", "the", purpose, "are", "exempt."] => if window.all(
+    ["Windows", "wholly", "in", "the", purpose, "are", "exempt."] => if window.all(
       bay => house.purposes[rooms[bay]] == purpose
     ) {
       purpose

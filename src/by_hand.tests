@@ -117,12 +117,12 @@ pub fn reckon(cards: [Text], house: Sketch) -> Reckoning {
 
   var items = List<Text>()
   for at, window in windows {
-    var lit = List<Text>()
-    for bay in window { _ = lit.push_unique(house.purposes[rooms[bay]]) }
+    var places = List<Text>()
+    for bay in window { _ = places.push_unique(house.purposes[rooms[bay]]) }
     charge = if excuses[at].first() is some(reason) {
       "exempt: {reason} 0"
     } else {
-      "{lit.join(", ")} {rate}"
+      "{places.join(", ")} {rate}"
     }
 
     items.push("{window.map(bay => label(bay)).join("+")} {charge}")

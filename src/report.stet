@@ -12,7 +12,7 @@ fn wording(card: Card) -> Text {
     :bracket(bracket) => {
       "A house with {bracket.from} or more taxed windows pays {bracket.rate} on each."
     }
-    :exemption(:room(purpose)) => "Windows that light only the {purpose.name} are exempt."
+    :exemption(:room(purpose)) => "Windows wholly in the {purpose.name} are exempt."
     :exemption(:wall(wall)) => "Windows wholly in the {wall.name} wall are exempt."
     :exemption(:grand) => "Windows of three or more openings are exempt."
   }
@@ -41,7 +41,7 @@ fn ledger_line(label: Str, amount: Int) -> Text { "  {label.pad_end(56)} {column
 
 fn column(number: Int, width: Int) -> Text { "{number}".pad_start(width) }
 
-fn rooms_lit_by(home: House, window: Window) -> Text {
+fn rooms_of(home: House, window: Window) -> Text {
   var rooms = window.map(bay => room_of(bay))
   rooms.dedup()
   rooms.map(room => home.plan.purposes[room].name).join(", ")
@@ -60,7 +60,7 @@ fn item_line(home: House, item: Item) -> Text {
   note = if item.exemption is some(card) {
     "exempt: {exemption_name(card)}"
   } else {
-    rooms_lit_by(home, item.window)
+    rooms_of(home, item.window)
   }
 
   ledger_line("  {openings.pad_end(17)}  {note}", item.charge)

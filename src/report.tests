@@ -9,12 +9,12 @@ fn sample_tax() -> Tax {
 expect cards_of(sample_tax()) == """
     counting   Merged openings are one window.
     bracket    A house with 3 or more taxed windows pays 5 on each.
-    exemption  Windows that light only the dairy are exempt.
+    exemption  Windows wholly in the dairy are exempt.
   """
 
 test "an exemption frees the windows that its words describe" {
   (card, words, freed) = each(
-    (Exemption.room(:dairy), "Windows that light only the dairy are exempt.", "e1 exempt: dairy 0"),
+    (Exemption.room(:dairy), "Windows wholly in the dairy are exempt.", "e1 exempt: dairy 0"),
     (
       Exemption.wall(:west),
       "Windows wholly in the west wall are exempt.",

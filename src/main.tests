@@ -804,11 +804,13 @@ fn move(name: Str, line: Str) {
 }
 
 const not_levied = "! Wait until the tax is levied.\n"
-const pay_with_no_jobs = """
+const caveat = "This leaves out your neighbors' jobs, which are secret.\n"
+const figures_with_no_jobs = """
   The town would pay 76 in tax, and its houses average 60 daylight.
   As assessor, ann would get 50%: 38.
 
   """
+const pay_with_no_jobs = figures_with_no_jobs + caveat
 
 test "`try` lists the bills, and ends with what the assessor would be paid" with scenarios {
   with_known_game(() => {
@@ -819,7 +821,7 @@ test "`try` lists the bills, and ends with what the assessor would be paid" with
       If nobody remodeled, that would raise:
         ann: 9 taxed windows at 4                                  36
         bob: 10 taxed windows at 4                                 40
-      {pay_with_no_jobs}
+      {figures_with_no_jobs}
       """
   })
 }
@@ -841,7 +843,7 @@ test "a job shows in `pay` as soon as it's ordered or undone" with scenarios {
     expect send("bob", "pay") == """
       The town would pay 68 in tax, and its houses average 55 daylight.
       As assessor, ann would get only 40%: 27.
-
+      {caveat}
       """
     move("bob", "undo\nundo")
     expect send("bob", "pay") == pay_with_no_jobs
@@ -855,7 +857,7 @@ test "`pay` works after `done`, and matches the accounts if nobody else remodels
     expected = """
       The town would pay 80 in tax, and its houses average 63 daylight.
       As assessor, ann would get 50%: 40.
-
+      {caveat}
       """
     expect send("ann", "pay") == expected
     move("ann", "done")
@@ -887,7 +889,8 @@ test "`pay` leaves out a computer player's jobs" with scenarios {
       forecast = send("ann", "try 1 3 7")
       expect send("ann", "levy 1 3 7").ends_with("wren is done. Waiting for ann.\n")
       reply = send("ann", "pay")
-      expect reply.starts_with("The town would pay ") and forecast.ends_with(reply)
+      figures = reply.strip_suffix(caveat) else panic("no caveat in: {reply}")
+      expect figures.starts_with("The town would pay ") and forecast.ends_with(figures)
       expect not send("ann", "done").contains("wren: no work.")
     })
   }
@@ -909,7 +912,7 @@ test "`pay` goes by earlier years' remodeling, and a dark town pays nothing" wit
     expect send(name, "pay") == """
       The town would pay 20 in tax, and its houses average 35 daylight.
       As assessor, bob would get only 0%: 0.
-
+      {caveat}
       """
   })
 }

@@ -125,12 +125,16 @@ fn Notes.remodel(edit self, edit rng: Rng, year: Int, cards: [Text]) {
   check_bill(ask(@name, "bill"), "Your bill for {year}, as things stand:", self, cards)
 }
 
-// Each player's `pay` counts their own jobs, and the other houses as the year began.
+// Each player's `pay` counts their own jobs, and the other houses as the year began. It says so
+// whether or not the others have ordered any, since a warning that came and went would give that
+// away.
 fn check_pay(began: [Notes], town: [Notes], assessor: Str, cards: [Text]) {
   for seat, player in town {
     var known = copy began
     known[seat] = player
-    expect ask(player.name, "pay") == expected_pay(known, assessor, cards)
+    expect ask(player.name, "pay")
+      == expected_pay(known, assessor, cards)
+        + "\nThis leaves out your neighbors' jobs, which are secret."
   }
 }
 

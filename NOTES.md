@@ -2,10 +2,7 @@
 
 ## Open questions about the spec
 
-- **Should `pay` count the neighbors' jobs?** It's meant to show "where the town stands", but a total
-  that moved with their jobs would give away their remodeling, and with two players it would give the
-  other's exact tax. Rule 6 forbids that, so `pay` counts only the asker's own jobs, and the year's
-  accounts can differ from it. Counting everyone's would mean giving up rule 6.
+None.
 
 ## Rules that must always hold
 
@@ -40,8 +37,8 @@
 - A command with several jobs is carried out whole or not at all. `levy` and `done` are final.
 - The town's average daylight and the assessor's pay are rounded down. A tied win is shared.
 - `pay` takes the asker's house with their jobs so far, and every other house as it was when the year
-  began, even if its owner is done or is a computer player. `try` ends with the same two lines, for
-  no jobs at all.
+  began, even if its owner is done or is a computer player. Its third line is always "This leaves out
+  your neighbors' jobs, which are secret." `try` ends with just the first two, for no jobs at all.
 - Any player can ask for `pay` from the levy until the year ends, even after `done`. Before the levy
   it gets `! Wait until the tax is levied.`, and outside a game it's refused as `try` is.
 - There's a reminder 30 seconds before a turn ends. Then an assessor who hasn't levied plays cards

@@ -23,7 +23,10 @@ pub fn answer(game: Game, seat: Int, question: Question) -> Text fails Refusal {
     :house(name) => house_of(game, seat, owner_called(game, seat, name))
     :bill(name) => bill_of(game, seat, owner_called(game, seat, name))
     :scores => if game.is_over() { final_scores(game) } else { report.scores(game.players) }
-    :pay => report.expected_pay(assessor_name(game), year_so_far(game, seat))
+    :pay => """
+      {report.expected_pay(assessor_name(game), year_so_far(game, seat))}
+      This leaves out your neighbors' jobs, which are secret.
+      """
     :forecast(numbers) => {
       proposed = game.proposed_tax(seat, numbers)
       """

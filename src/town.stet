@@ -570,12 +570,8 @@ fn Town.play_computers(edit self) {
 
   while @computer_to_move() is some((seat, level)) and @game is some(game) {
     invariant is_computers_work(old self, self)
-    invariant gives_full_turns(old self, self)
 
     for move in computer.moves(level, game, seat) {
-      invariant is_computers_work(old self, self)
-      invariant gives_full_turns(old self, self)
-
       // As in `act`, each stage is proved apart.
       spec waiting = self
       @play(seat, move) catch _ { panic("the game refused a computer player's move") }

@@ -66,6 +66,8 @@ None.
 - A connection is closed for a line over 256 bytes, for falling 64 KB behind in reading, for leaving
   a reply stuck unread for a minute, or for ten minutes of silence before joining or partway through
   a line.
+- A player who hangs up without reading has up to ten lines run, counted from their last one-second
+  pause. Any more may be dropped, as may those still waiting when there's news that can't be sent.
 - A new connection is let in even while others keep the server busy. Every line waits its turn, even
   a blank or mistyped one, and it counts as arriving when it's run. Time in the queue isn't a pause.
 - The server holds 10,000 towns, or ten for each MB of its memory if that's fewer, counting those that

@@ -76,8 +76,9 @@ Its memory is the container's or the machine's, unless you set it, as in `STET_M
 - **The assessor's pay** is 50% of the town's tax, less 2 points for each point that the houses'
   average daylight is below 60. From the levy until the year ends, `pay` shows anyone the town's
   tax, its average daylight and that pay. It counts your own jobs so far. Your neighbors' are secret,
-  so it takes their houses as they were when the year began, and the year's accounts can differ. Its
-  last line warns you of that. `try` ends with the same figures for the cards tried, if nobody remodeled.
+  so it takes their houses as they were when the year began, and the year's accounts can differ.
+  Its last line warns you of that. `try` ends with the same figures for the cards tried, if nobody
+  remodeled.
 - **Your score** is each year's daylight, less what you spend, plus your pay. A game lasts five to
   eight years, so that everyone is the assessor equally often.
 - **After a game,** its players can still use `scores`, `bill` and `house` until the next `start`.
@@ -177,7 +178,7 @@ The proofs are about one town and its game. These gaps apply to all of them:
   The order of the queue is compared with a plain list.
 - **Memory.** With 256 MB, players are answered, and can join and rejoin, while a visitor holds 950
   connections and abandons 12,000 towns. So they can with 32 MB, when it's full of the largest towns,
-  and of connections that play or ask flat out, stop reading or fall behind.
+  and of connections that play flat out or in bursts, ask flat out, stop reading or fall behind.
 
 ## The code
 

@@ -12,6 +12,11 @@ import ./usher { Streak, Usher }
 
 const max_line_size = 256
 
+// Replies are held back while more lines have arrived, so a player who sends a year's moves and
+// hangs up has them all run before a write fails. Holding more would exceed
+// `memory_per_connection`.
+const max_held_replies = 8
+
 pub const options: listener.Options = listener.Options {
   idle_timeout: 10m,
   read_timeout: 10m,
@@ -33,6 +38,7 @@ pub fn handle_connection(edit connection: listener.Connection) {
   connection.send(help.greeting)
   var streak = Streak()
   while send_outbox(edit connection, session.client) {
+    if streak.length(Clock.monotonic()) > max_held_replies { connection.flush() }
     connection.mark_idle()
     line = connection.read_line_or(
       max_line_size,
@@ -61,7 +67,6 @@ fn has_output(client: ClientId) -> Bool {
 fn send_outbox(edit connection: listener.Connection, client: ClientId) -> Bool {
   outbox = shared_state.change(Shared, (server, _) => server.take_outbox(client))
   connection.send(outbox.text)
-  connection.flush()  // Replies that were held back would take more than `memory_per_connection`.
   not outbox.is_last
 }
 
@@ -72,7 +77,10 @@ fn wait_for_turn(edit connection: listener.Connection, client: ClientId, streak:
     is_woken = state.output_for(client)
       .wait_until(forever, () => not Usher.is_waiting(ticket) or has_output(client))
     if not is_woken { fail listener.EndReason.draining }
-    if not send_outbox(edit connection, client) { return false }
+    if has_output(client) {
+      if not send_outbox(edit connection, client) { return false }
+      connection.flush()
+    }
   }
 
   true

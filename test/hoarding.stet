@@ -10,7 +10,7 @@ const connections = 120  // The server takes four for each MB.
 const abandoned_towns = 400
 
 // What the visitor's connections do.
-type Habit = play_flat_out | ask_flat_out | stop_reading | fall_behind
+type Habit = play_flat_out | play_in_bursts | ask_flat_out | stop_reading | fall_behind
 
 // Leaves a result and a game in its last year, with six houses that have every bay open.
 fn leave_largest_town(port: net.Port, town: Str) {
@@ -55,6 +55,14 @@ fn indulge(port: net.Port, habit: Habit, visitor: Int) {
   player.say("invite hard\n".repeat(5) + "start\nlevy 1 3 7")
   match habit {
     :play_flat_out => player.pester("start\nlevy 1 3 7\ndone")
+    :play_in_bursts => tasks.cancel_when(
+      () => {
+        while tasks.sleep(2s) is :woke {
+          player.say("done\n".repeat(6) + "start\nlevy 1 3 7\ndone")
+        }
+      },
+      () => player.ignore_replies(),
+    )
     :ask_flat_out => player.pester("look\nhouse\nrules")
     :stop_reading | :fall_behind => player.keep_saying("look")
   }

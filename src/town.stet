@@ -172,6 +172,7 @@ spec fn keeps_people(before: Town, after: Town) -> Bool {
 
 pub fn Town.new(name: Str, number: Int, turn_time: Duration) -> Town {
   claim result.game is none and result.seats.is_empty() and result.turn_time == turn_time
+  claim result.outcome is none and result.played_since.is_empty()
 
   Town { name, number, turn_time, deadline: Clock.monotonic() }
 }

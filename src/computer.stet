@@ -2,9 +2,8 @@
 // see, and its moves are then played as a person's are.
 import ./assessor
 import ./deal
-import ./game { Game, is_private_to }
+import ./game { Game, Move, is_private_to }
 import ./remodeler
-import ./town { Move }
 
 pub type Level = easy | hard
 

@@ -16,6 +16,9 @@ pub data Player { name: Text, home: House, daylight: Int = 0, spent: Int = 0, ea
 
 pub fn Player.score(self) -> Int { @daylight - @spent + @earned }
 
+// What a player can do in their turn.
+pub type Move = levy(cards: List<Int>) | order(List<Job>) | undo | done
+
 type Phase = assessing(hand: List<Card>) | remodeling(levied: Tax, drafts: List<Draft>) | over
 
 pub data PastYear { year: Int, assessor: Int, levied: Tax, end: YearEnd }

@@ -6,10 +6,9 @@ import ./briefing { Question }
 import ./computer { Level }
 import ./deal
 import ./game {
-  Game, has_yet_to_finish, keeps_turn, is_private_to, next_to_move, turns_taken, unfinished_draft,
-  game_can_go_on,
+  Game, Move, has_yet_to_finish, keeps_turn, is_private_to, next_to_move, turns_taken,
+  unfinished_draft, game_can_go_on,
 }
-import ./house { Job }
 import ./outcome { Outcome }
 import ./refusal { Refusal }
 
@@ -27,7 +26,6 @@ pub type ClientId = Int
 
 pub data Message { to: ClientId, text: Text }
 
-pub type Move = levy(cards: List<Int>) | order(List<Job>) | undo | done
 pub type Action = invite(Level) | dismiss(name: Text) | start | ask(Question) | play(Move)
 
 // A player who leaves during a game keeps their seat until it ends.

@@ -1,5 +1,7 @@
 // A town is one group of players. It decides who is told what, and leaves the sending to its
 // caller.
+part town/terms, town/proofs
+
 import codec
 import sha256
 import ./briefing { Question }
@@ -76,97 +78,6 @@ pub type Town {
   }
   // A result stays as it is until another game finishes, and then has that game's players and keys.
   claim every pub method { keeps_result(old self, self) }
-
-// Whether the deadline is one turn's time after the clock was read in this call.
-spec fn is_one_turn_away(deadline: MonotonicTime, turn_time: Duration) -> Bool {
-  any Clock.monotonic() returned now { deadline == now + turn_time }
-}
-
-// Whether a turn that's still going on has the deadline that it had, and no turn is played again.
-spec fn keeps_time(before: Town, after: Town) -> Bool {
-  after.turn_time == before.turn_time
-    and (is_stuck(before) or not is_stuck(after))
-    and if before.game is some(was) and after.game is some(now) {
-      turns_taken(now) > turns_taken(was)
-        or (turns_taken(now) == turns_taken(was) and after.deadline == before.deadline)
-    }
-}
-
-// Whether each connected player who had yet to move still has, with the same hand or draft.
-spec fn keeps_waiting(before: Town, after: Town) -> Bool {
-  every index, seat in before.seats {
-    if seat.presence is :here(_) and before.game is some(was) and was.is_waiting_for(index) {
-      keeps_seats(before, after)
-        and after.seats[index] == seat
-        and after.game is some(now)
-        and turns_taken(now) == turns_taken(was)
-        and now.is_waiting_for(index)
-        and now.view(index) == was.view(index)
-    }
-  }
-}
-
-// Whether the same players have the same seats, keys and connections.
-spec fn keeps_seats(before: Town, after: Town) -> Bool {
-  after.seats.size == before.seats.size and every index, was in before.seats {
-    now = after.seats[index]
-    now.name == was.name and now.key == was.key and now.presence == was.presence
-  }
-}
-
-// Whether a game that ended has left its result, and nothing else has changed the result. Only a
-// game with nobody connected may be dropped without one, and then its players are noted.
-spec fn keeps_result(before: Town, after: Town) -> Bool {
-  is_unchanged = identical(after.outcome, before.outcome)
-  if before.game is none or after.game is not none {
-    return is_unchanged and after.played_since == before.played_since
-  }
-
-  (is_unchanged
-      and notes_abandoned_game(before, after)
-      and every seat in before.seats { seat.presence is not :here(_) })
-    or (after.outcome is some(outcome)
-      and is_result_for(before.seats, outcome)
-      and after.played_since.is_empty())
-}
-
-// Whether the keys that were in both the result and this game have been noted, and no others.
-spec fn notes_abandoned_game(before: Town, after: Town) -> Bool {
-  opaque
-  every key: Text {
-    after.played_since.has(key)
-      == (before.played_since.has(key)
-        or (before.outcome is some(latest)
-          and latest.keys.has(key)
-          and any seat in before.seats { seat.key == key }))
-  }
-}
-
-spec fn is_result_for(seats: [Seat], outcome: Outcome) -> Bool {
-  outcome.keys.size == seats.size and every index, seat in seats {
-    outcome.keys[index] == seat.key and outcome.game.players[index].name == seat.name
-  }
-}
-
-// A finished game waits for nobody, so a town that kept one would never move on.
-spec fn is_stuck(town: Town) -> Bool { town.game is some(game) and game.is_over() }
-
-spec fn awaits_computer(town: Town) -> Bool {
-  town.game is some(game) and any index, seat in town.seats {
-    seat.presence is :computer(_) and game.is_waiting_for(index)
-  }
-}
-
-spec fn is_held_by_nobody(town: Town) -> Bool {
-  town.game is none
-    and not town.seats.is_empty()
-    and every seat in town.seats { seat.presence is not :here(_) }
-}
-
-// Whether every person still has their seat.
-spec fn keeps_people(before: Town, after: Town) -> Bool {
-  every seat in before.seats { seat.presence is :computer(_) or after.seats.has(seat) }
-}
 
 pub fn Town.new(name: Str, number: Int, turn_time: Duration) -> Town {
   claim result.game is none and result.seats.is_empty() and result.turn_time == turn_time
@@ -369,41 +280,6 @@ pub fn Town.act(edit self, client: ClientId, action: Action) fails Refusal {
   }
 }
 
-spec fn keeps_neighbors_drafts(client: ClientId, before: Town, after: Town) -> Bool {
-  every index, seat in before.seats {
-    if seat.presence != :here(client)
-        and not seat.is_computer()
-        and before.game is some(was)
-        and unfinished_draft(was, index) is some(draft) {
-      after.game is some(now) and unfinished_draft(now, index) == draft
-    }
-  }
-}
-
-// What holds after a person has started a game, levied or said `done`.
-spec fn is_persons_move(client: ClientId, before: Town, after: Town) -> Bool {
-  keeps_neighbors_drafts(client, before, after)
-    and (after.game is none
-      or if before.game is none { is_just_started(after) } else { keeps_seats(before, after) })
-    and keeps_time(before, after)
-    and keeps_result(before, after)
-}
-
-spec fn is_just_started(town: Town) -> Bool {
-  town.game is some(game) and any index, seat in town.seats {
-    seat.presence is :here(_) and has_yet_to_finish(game, index)
-  }
-}
-
-proof fn computers_follow_a_person(client: ClientId, first: Town, second: Town, third: Town) {
-  require is_persons_move(client, first, second), is_computers_work(second, third)
-
-  claim keeps_neighbors_drafts(client, first, third)
-  claim keeps_time(first, third)
-  claim keeps_result(first, third)
-  claim is_held_by_nobody(second) or not is_held_by_nobody(third)
-}
-
 // Between games, a question is about the last one, for those who played in it.
 fn Town.answer(self, seat: Int, question: Question) -> Text fails Refusal {
   claim if succeeds and @game is none {
@@ -438,28 +314,6 @@ fn Town.start(edit self) fails Refusal {
   for seat in @listeners() { @tell(seat, briefing.answer(game, seat, :house(none))) }
   @game = game
   @begin_turn()
-}
-
-// Whether this player was cut short within ten seconds of this call, and hasn't said `done` since.
-spec fn is_late(seat: Seat) -> Bool {
-  seat.cut_short is some(since) and every Clock.monotonic() returned now { now - since < 10s }
-}
-
-// Whether just this player was told that they were late, and is no longer taken to be.
-spec fn is_turned_away(seat: Int, before: Town, after: Town) -> Bool {
-  identical(after, Town { ..before, seats: after.seats, mail: after.mail })
-    and after.seats.size == before.seats.size
-    and (every index, was in before.seats {
-      after.seats[index] == if index == seat { Seat { ..was, cut_short: none } } else { was }
-    })
-    and if before.seats[seat].presence is :here(client) {
-      after.mail == before.mail + [Message { to: client, text: "! That year has already ended." }]
-    }
-}
-
-// Whether the game was waiting for this player's remodeling.
-spec fn is_remodeling(town: Town, seat: Int) -> Bool {
-  town.game is some(game) and unfinished_draft(game, seat) is not none
 }
 
 fn Town.say_done(edit self, seat: Int) fails Refusal {
@@ -516,48 +370,6 @@ fn Town.computer_to_move(self) -> (Int, Level)? {
   }
 
   none
-}
-
-spec fn leaves_people_their_turns(before: Town, after: Town) -> Bool {
-  every index, seat in before.seats {
-    if seat.presence is not :computer(_)
-        and before.game is some(was)
-        and has_yet_to_finish(was, index) {
-      after.game is some(now) and keeps_turn(index, was, now)
-    }
-  }
-}
-
-// Whether any turn that has begun in the same game was given its full time.
-spec fn gives_full_turns(before: Town, after: Town) -> Bool {
-  after.turn_time == before.turn_time
-    and (after.deadline == before.deadline or is_one_turn_away(after.deadline, after.turn_time))
-    and if after.game is some(now) {
-      before.game is some(was)
-        and (turns_taken(now) == turns_taken(was)
-          or is_one_turn_away(after.deadline, after.turn_time))
-    }
-}
-
-// What holds after any number of moves in one game, whoever makes them.
-spec fn is_played_on(before: Town, after: Town) -> Bool {
-  keeps_time(before, after)
-    and keeps_result(before, after)
-    and (is_held_by_nobody(before) or not is_held_by_nobody(after))
-    and (after.game is none or (before.game is not none and keeps_seats(before, after)))
-}
-
-spec fn is_computers_work(before: Town, after: Town) -> Bool {
-  opaque
-  is_played_on(before, after)
-    and leaves_people_their_turns(before, after)
-    and (after.game is none or after.seats == before.seats)
-}
-
-proof fn computers_play_on(first: Town, second: Town, third: Town) {
-  require is_computers_work(first, second), is_computers_work(second, third)
-
-  claim is_computers_work(first, third)
 }
 
 // Computer players move as soon as they may, in the change that gave them the turn. So their time
@@ -657,58 +469,6 @@ pub fn Town.needs_tick(self, now: MonotonicTime) -> Bool {
   }
 
   @can_close(now) or @needs_reminder(now) or @overdue_seat(now) is not none
-}
-
-// Whether every person has been away for two minutes.
-spec fn has_lost_its_people(town: Town, now: MonotonicTime) -> Bool {
-  every seat in town.seats {
-    seat.presence is :computer(_) or (seat.presence is :away(since) and now - since >= 2m)
-  }
-}
-
-spec fn notes_cut_short(before: Town, after: Town, now: MonotonicTime) -> Bool {
-  every seat in 0..before.seats.size {
-    if not before.seats[seat].is_computer()
-        and is_remodeling(before, seat)
-        and before.game is some(was)
-        and after.game is some(game) {
-      (is_remodeling(after, seat) and turns_taken(game) == turns_taken(was))
-        or after.seats.get(seat)?.cut_short == now
-    }
-  }
-}
-
-spec fn is_cut_short(seat: Int, before: Town, after: Town, now: MonotonicTime) -> Bool {
-  opaque
-  is_played_on(before, after)
-    and (before.seats.get(seat)?.presence is some(:here(_)) or keeps_waiting(before, after))
-    and notes_cut_short(before, after, now)
-    and if after.game is not none {
-      every index, was in before.seats {
-        after.seats[index] == was or after.seats[index].cut_short == now
-      }
-    }
-}
-
-// What holds at each stage of a tick.
-spec fn is_ticking(before: Town, after: Town, now: MonotonicTime) -> Bool {
-  opaque
-  is_played_on(before, after)
-    and (now >= before.deadline or keeps_waiting(before, after))
-    and notes_cut_short(before, after, now)
-}
-
-proof fn tick_goes_on(seat: Int, first: Town, second: Town, third: Town, now: MonotonicTime) {
-  require is_ticking(first, second, now), is_cut_short(seat, second, third, now)
-  require now >= second.deadline or second.seats.get(seat)?.presence is some(:away(_))
-
-  claim is_ticking(first, third, now)
-}
-
-proof fn computers_follow_a_tick(first: Town, second: Town, third: Town, now: MonotonicTime) {
-  require is_ticking(first, second, now), is_computers_work(second, third)
-
-  claim is_ticking(first, third, now)
 }
 
 // An assessor levies the first cards, and a remodeler's jobs so far are built.
@@ -819,18 +579,4 @@ fn Town.tell(edit self, seat: Int, text: Str) {
 
 fn Town.tell_all(edit self, text: Str) {
   for seat in 0..@seats.size { @tell(seat, text) }
-}
-
-// Whether nobody but this client was told anything, and nothing changed that another could see.
-spec fn is_unnoticed(client: ClientId, before: Town, after: Town) -> Bool {
-  identical(after, Town { ..before, game: after.game, mail: after.mail })
-    and before.mail.is_prefix_of(after.mail)
-    and (every message in after.mail[before.mail.size..] { message.to == client })
-    and match (before.game, after.game) {
-      (some(was), some(now)) => any seat in 0..before.seats.size {
-        before.seats[seat].presence == :here(client) and is_private_to(seat, was, now)
-      }
-      (none, none) => true
-      else => false
-    }
 }

@@ -273,7 +273,7 @@ pub fn Town.act(edit self, client: ClientId, action: Action) fails Refusal {
   if action is :start | :play(:levy(_) | :done) {
     // The two stages are proved apart, since the search for one proof of both takes many minutes.
     spec moved = self
-    prove is_persons_move(client, old self, self)
+    prove holds_after_persons_move(client, old self, self)
 
     @play_computers()
     proof computers_follow_a_person(client, old self, moved, self)
@@ -375,18 +375,18 @@ fn Town.computer_to_move(self) -> (Int, Level)? {
 // Computer players move as soon as they may, in the change that gave them the turn. So their time
 // never runs out, however busy the server is, and they remodel before any person has.
 fn Town.play_computers(edit self) {
-  claim is_computers_work(old self, self)
+  claim holds_after_computer_moves(old self, self)
   claim gives_full_turns(old self, self)
   claim not awaits_computer(self)
 
   while @computer_to_move() is some((seat, level)) and @game is some(game) {
-    invariant is_computers_work(old self, self)
+    invariant holds_after_computer_moves(old self, self)
 
     for move in computer.moves(level, game, seat) {
       // As in `act`, each stage is proved apart.
       spec waiting = self
       @play(seat, move) catch _ { panic("the game refused a computer player's move") }
-      prove is_computers_work(waiting, self)
+      prove holds_after_computer_moves(waiting, self)
       proof computers_play_on(old self, waiting, self)
     }
   }
@@ -474,7 +474,7 @@ pub fn Town.needs_tick(self, now: MonotonicTime) -> Bool {
 // An assessor levies the first cards, and a remodeler's jobs so far are built.
 fn Town.stop_waiting_for(edit self, seat: Int, now: MonotonicTime) {
   claim gives_full_turns(old self, self)
-  claim is_cut_short(seat, old self, self, now)
+  claim holds_after_forced_move(seat, old self, self, now)
 
   is_assessing = @game?.view(seat) is some(:assessing(_))
   if not is_assessing { @seats[seat].cut_short = now }
@@ -512,7 +512,7 @@ pub fn Town.tick(edit self, now: MonotonicTime) {
 
   // Nobody's remodeling is ended without a note of it, which stops their `done` from giving up the
   // next year.
-  claim notes_cut_short(old self, self, now)
+  claim records_who_was_cut_short(old self, self, now)
 
   // Computer players alone keep no game going.
   claim if old @game is not none
@@ -534,7 +534,7 @@ pub fn Town.tick(edit self, now: MonotonicTime) {
 
   while @overdue_seat(now) is some(seat) {
     // These carry the claims above, and the town's, from one overdue player to the next.
-    invariant is_ticking(old self, self, now) and gives_full_turns(old self, self)
+    invariant holds_throughout_tick(old self, self, now) and gives_full_turns(old self, self)
 
     // Computer players answer each forced move before the next overdue player is looked for.
     invariant awaits_computer(old self) or not awaits_computer(self)
@@ -542,10 +542,10 @@ pub fn Town.tick(edit self, now: MonotonicTime) {
     // As in `act`, each stage is proved apart.
     spec waiting = self
     @stop_waiting_for(seat, now)
-    proof tick_goes_on(seat, old self, waiting, self, now)
+    proof forced_move_continues_tick(seat, old self, waiting, self, now)
     spec moved = self
     @play_computers()
-    proof computers_follow_a_tick(old self, moved, self, now)
+    proof computers_continue_tick(old self, moved, self, now)
   }
 
   if @needs_reminder(now) and @game is some(game) {

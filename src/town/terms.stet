@@ -15,6 +15,7 @@ spec fn keeps_people(before: Town, after: Town) -> Bool {
   every seat in before.seats { seat.presence is :computer(_) or after.seats.has(seat) }
 }
 
+// Whether seats are taken between games, though no person is connected.
 spec fn is_held_by_nobody(town: Town) -> Bool {
   town.game is none
     and not town.seats.is_empty()
@@ -90,6 +91,7 @@ spec fn is_unnoticed(client: ClientId, before: Town, after: Town) -> Bool {
     }
 }
 
+// Whether every other person who was remodeling still is, with the same draft.
 spec fn keeps_neighbors_drafts(client: ClientId, before: Town, after: Town) -> Bool {
   every index, seat in before.seats {
     if seat.presence != :here(client)
@@ -101,7 +103,9 @@ spec fn keeps_neighbors_drafts(client: ClientId, before: Town, after: Town) -> B
   }
 }
 
-spec fn notes_cut_short(before: Town, after: Town, now: MonotonicTime) -> Bool {
+// Whether each person whose remodeling has been ended, in a game that goes on, has `now` as the
+// time when they were cut short.
+spec fn records_who_was_cut_short(before: Town, after: Town, now: MonotonicTime) -> Bool {
   every seat in 0..before.seats.size {
     if not before.seats[seat].is_computer()
         and is_remodeling(before, seat)
@@ -130,12 +134,14 @@ spec fn is_turned_away(seat: Int, before: Town, after: Town) -> Bool {
     }
 }
 
+// Whether the game is waiting for a computer player.
 spec fn awaits_computer(town: Town) -> Bool {
   town.game is some(game) and any index, seat in town.seats {
     seat.presence is :computer(_) and game.is_waiting_for(index)
   }
 }
 
+// Whether each person who had yet to finish the year has lost no move, connected or not.
 spec fn leaves_people_their_turns(before: Town, after: Town) -> Bool {
   every index, seat in before.seats {
     if seat.presence is not :computer(_)
@@ -162,6 +168,7 @@ spec fn keeps_result(before: Town, after: Town) -> Bool {
       and after.played_since.is_empty())
 }
 
+// Whether the result has the names and keys of these seats, in order.
 spec fn is_result_for(seats: [Seat], outcome: Outcome) -> Bool {
   outcome.keys.size == seats.size and every index, seat in seats {
     outcome.keys[index] == seat.key and outcome.game.players[index].name == seat.name

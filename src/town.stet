@@ -352,8 +352,9 @@ fn Town.play(edit self, seat: Int, move: Move) fails Refusal {
       if game.year() == year {
         @tell_all("{@seats[seat].name} is done. {briefing.waiting_for(game)}")
       } else {
+        is_over = game.is_over()
         @send_bills()
-        @begin_turn()
+        if is_over { @finish_game() } else { @begin_turn() }
       }
     }
   }
@@ -398,22 +399,31 @@ fn Town.send_bills(edit self) {
   for seat in @listeners() { @tell(seat, briefing.year_in_review(game, seat, past)) }
 }
 
-// Tells everyone what happens next. After the last year, the town is ready for another game.
+// Starts the turn's time, and tells everyone what happens next.
 fn Town.begin_turn(edit self) {
-  game = @game else panic("there's no game")
-  if game.is_over() {
-    @tell_all(briefing.situation(game, 0))
-    @outcome = Frozen.of(Outcome(game, @seats.map(seat => seat.key), Clock.monotonic()))
-    @played_since = []
-    @game = none
-    @seats.retain(seat => seat.presence is not :away(_))
-    @send_computers_home_if_alone()
-    for edit seat in @seats { seat.cut_short = none }
-  }
-
   @deadline = Clock.monotonic() + @turn_time
   @has_reminded = @turn_time <= reminder_time
   for seat in @listeners() { @tell(seat, @situation(seat)) }
+}
+
+// Announces the winner, keeps the result, and leaves the town ready for another game.
+fn Town.finish_game(edit self) {
+  game = @game else panic("there's no game")
+  @tell_all(briefing.situation(game, 0))
+  @outcome = Frozen.of(Outcome(game, @seats.map(seat => seat.key), Clock.monotonic()))
+  @played_since = []
+  @game = none
+  @reset_seats()
+  @tell_all(@roll_call())
+}
+
+// After a game, those who went away lose their seats, and nobody's `done` is late any more.
+fn Town.reset_seats(edit self) {
+  require @game is none
+
+  @seats.retain(seat => seat.presence is not :away(_))
+  @send_computers_home_if_alone()
+  for edit seat in @seats { seat.cut_short = none }
 }
 
 fn Town.situation(self, seat: Int) -> Text {

@@ -9,6 +9,8 @@ pub type Outcome {
   pub readonly game: Game,
   pub readonly keys: List<Text?>,  // in the order of the game's players. A computer has none.
   pub readonly ended: MonotonicTime,
+  // Those of `keys` that were in a later game, which was abandoned. Nothing else here ever changes.
+  pub readonly keys_in_abandoned_games: List<Text> = [],
 }
   claim @game.is_over() and @keys.size == @game.players.size
 
@@ -16,6 +18,16 @@ pub fn Outcome.new(take game: Game, take keys: List<Text?>, ended: MonotonicTime
   proved require game.is_over(), keys.size == game.players.size
 
   Outcome { game, keys, ended }
+}
+
+// Returns the same result, with a note of which of its players were in a later, abandoned game.
+pub fn Outcome.after_abandoned_game(self, its_keys: [Text?]) -> Outcome {
+  var noted = copy @keys_in_abandoned_games
+  for each in its_keys {
+    if each is some(key) and @keys.has(key) { noted.push(key) }
+  }
+
+  Outcome { ..self, keys_in_abandoned_games: noted }
 }
 
 pub fn Outcome.is_recent(self, now: MonotonicTime) -> Bool { now - @ended < keeping_time }

@@ -50,7 +50,6 @@ pub type Town {
   seats: List<Seat> = [],
   game: Game? = none,
   outcome: Frozen<Outcome>? = none,  // of the latest game to finish
-  played_since: List<Text> = [],     // its keys that were in a later game, which was abandoned
   mail: List<Message> = [],
 }
   // During a game, the seats are in the order of its players.
@@ -81,7 +80,7 @@ pub type Town {
 
 pub fn Town.new(name: Str, number: Int, turn_time: Duration) -> Town {
   claim result.game is none and result.seats.is_empty() and result.turn_time == turn_time
-  claim result.outcome is none and result.played_since.is_empty()
+  claim result.outcome is none
 
   Town { name, number, turn_time, deadline: Clock.monotonic() }
 }
@@ -195,7 +194,7 @@ pub fn Town.scores_for(self, key: Str, now: MonotonicTime) -> Text? {
   claim if result is some(scores) {
     @outcome is some(latest)
       and scores
-        == if @played_since.has(key) {
+        == if latest.keys_in_abandoned_games.has(key) {
           abandoned_warning + briefing.final_scores(latest.game)
         } else {
           briefing.final_scores(latest.game)
@@ -208,7 +207,7 @@ pub fn Town.scores_for(self, key: Str, now: MonotonicTime) -> Text? {
   }
 
   scores = briefing.final_scores(outcome.game)
-  if @played_since.has(key) { abandoned_warning + scores } else { scores }
+  if outcome.keys_in_abandoned_games.has(key) { abandoned_warning + scores } else { scores }
 }
 
 // Gives the seat that has this key to a new connection. Returns the one that still held it, if any,
@@ -408,10 +407,11 @@ fn Town.begin_turn(edit self) {
 
 // Announces the winner, keeps the result, and leaves the town ready for another game.
 fn Town.finish_game(edit self) {
+  require @game is some(ending) and ending.is_over()
+
   game = @game else panic("there's no game")
   @tell_all(briefing.situation(game, 0))
   @outcome = Frozen.of(Outcome(game, @seats.map(seat => seat.key), Clock.monotonic()))
-  @played_since = []
   @game = none
   @reset_seats()
   @tell_all(@roll_call())
@@ -498,9 +498,7 @@ fn Town.abandon_game(edit self) {
   claim notes_abandoned_game(old self, self)
 
   if @outcome is some(latest) {
-    for seat in @seats {
-      if seat.key is some(key) and latest.keys.has(key) { @played_since.push(key) }
-    }
+    @outcome = Frozen.of(latest.after_abandoned_game(@seats.map(seat => seat.key)))
   }
 
   @game = none
@@ -532,11 +530,12 @@ pub fn Town.tick(edit self, now: MonotonicTime) {
     @game is none
   }
 
-  // Before its last year, such a game is abandoned, and its players' keys are noted.
+  // Before its last year, such a game is abandoned. The earlier result stays, with a note of this
+  // game's keys.
   claim if old @game is some(was)
       and not was.is_last_year()
       and has_lost_its_people(old self, now) {
-    identical(@outcome, old @outcome) and notes_abandoned_game(old self, self)
+    notes_abandoned_game(old self, self)
   }
 
   // If a deserted game were played out, years that nobody played would replace the town's result.

@@ -155,17 +155,15 @@ spec fn leaves_people_their_turns(before: Town, after: Town) -> Bool {
 // Whether a game that ended has left its result, and nothing else has changed the result. Only a
 // game with nobody connected may be dropped without one, and then its players are noted.
 spec fn keeps_result(before: Town, after: Town) -> Bool {
-  is_unchanged = identical(after.outcome, before.outcome)
   if before.game is none or after.game is not none {
-    return is_unchanged and after.played_since == before.played_since
+    return identical(after.outcome, before.outcome)
   }
 
-  (is_unchanged
-      and notes_abandoned_game(before, after)
+  (notes_abandoned_game(before, after)
       and every seat in before.seats { seat.presence is not :here(_) })
     or (after.outcome is some(outcome)
       and is_result_for(before.seats, outcome)
-      and after.played_since.is_empty())
+      and outcome.keys_in_abandoned_games.is_empty())
 }
 
 // Whether the result has the names and keys of these seats, in order.
@@ -175,14 +173,18 @@ spec fn is_result_for(seats: [Seat], outcome: Outcome) -> Bool {
   }
 }
 
-// Whether the keys that were in both the result and this game have been noted, and no others.
+// Whether any result is as it was, except that the keys that were in both it and this game have
+// been noted, and no others.
 spec fn notes_abandoned_game(before: Town, after: Town) -> Bool {
   opaque
-  every key: Text {
-    after.played_since.has(key)
-      == (before.played_since.has(key)
-        or (before.outcome is some(latest)
-          and latest.keys.has(key)
-          and any seat in before.seats { seat.key == key }))
-  }
+  was = before.outcome else return after.outcome is none
+  now = after.outcome else return false
+  identical(now.game, was.game)
+    and now.keys == was.keys
+    and now.ended == was.ended
+    and every key: Text {
+      now.keys_in_abandoned_games.has(key)
+        == (was.keys_in_abandoned_games.has(key)
+          or (was.keys.has(key) and any seat in before.seats { seat.key == key }))
+    }
 }

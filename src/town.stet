@@ -1,6 +1,6 @@
 // A town is one group of players. It decides who is told what, and leaves the sending to its
 // caller.
-part town/seating, town/mail, town/terms, town/proofs
+part town/seating, town/turns, town/results, town/mail, town/terms, town/proofs
 
 import codec
 import sha256
@@ -16,10 +16,6 @@ import ./refusal { Refusal }
 
 const absence_limit = 2m  // After this, the game stops waiting for a player who has gone away.
 const reminder_time = 30s
-const late_done_time = 10s  // How long after being cut short a `done` is taken to be for that year.
-
-const abandoned_warning =
-  "Your last game was abandoned, and has no result. This is the one before it.\n"
 
 // Identifies a connection, and is never reused.
 pub type ClientId = Int
@@ -76,38 +72,6 @@ fn Seat.is_abandoned(self, now: MonotonicTime) -> Bool {
 
 fn Town.is_deserted(self, now: MonotonicTime) -> Bool {
   @seats.all(seat => seat.is_computer() or seat.is_abandoned(now))
-}
-
-// Whether there's nothing left that anyone could come back for.
-pub fn Town.can_close(self, now: MonotonicTime) -> Bool {
-  @seats.is_empty() and not (@outcome is some(outcome) and outcome.is_recent(now))
-}
-
-// Returns the final scores, if this is the key of one of their players who no longer has a seat.
-// They come after a warning if that player's last game was a later one.
-pub fn Town.scores_for(self, key: Str, now: MonotonicTime) -> Text? {
-  claim (result is not none)
-    == (@outcome is some(latest)
-      and latest.keys.has(key)
-      and now - latest.ended < 10m
-      and every seat in @seats { seat.key != key })
-  claim if result is some(scores) {
-    @outcome is some(latest)
-      and scores
-        == if latest.keys_in_abandoned_games.has(key) {
-          abandoned_warning + briefing.final_scores(latest.game)
-        } else {
-          briefing.final_scores(latest.game)
-        }
-  }
-
-  outcome = try @outcome
-  if @seat_with(key) is not none or outcome.player_with(key) is none or not outcome.is_recent(now) {
-    return none
-  }
-
-  scores = briefing.final_scores(outcome.game)
-  if outcome.keys_in_abandoned_games.has(key) { abandoned_warning + scores } else { scores }
 }
 
 pub fn Town.act(edit self, client: ClientId, action: Action) fails Refusal {
@@ -170,120 +134,6 @@ fn not_started() -> Refusal {
 
 fn Town.check_is_between_games(self) fails Refusal {
   if @game is not none { fail Refusal { reason: "The game has already started." } }
-}
-
-fn Town.start(edit self) fails Refusal {
-  @check_is_between_games()
-  if @seats.size < min_players {
-    fail Refusal { reason: "A game needs at least two players." }
-  }
-
-  game = Game(@seats.map(seat => seat.name), u64(Random.below(Int.max_value())))
-  for seat in @listeners() { @tell(seat, briefing.answer(game, seat, :house(none))) }
-  @game = game
-  @begin_turn()
-}
-
-fn Town.say_done(edit self, seat: Int) fails Refusal {
-  claim if is_late((old @seats)[seat]) {
-    succeeds and is_turned_away(seat, old self, self)
-  } else {
-    succeeds == is_remodeling(old self, seat) and not is_remodeling(self, seat)
-  }
-
-  if @seats[seat].cut_short.take() is some(since) and Clock.monotonic() - since < late_done_time {
-    // This mustn't fail, which would put `cut_short` back and refuse the next `done` as well.
-    @tell(seat, Refusal { reason: "That year has already ended." }.line())
-  } else {
-    @play(seat, :done)
-  }
-}
-
-fn Town.play(edit self, seat: Int, move: Move) fails Refusal {
-  edit game = @game else fail not_started()
-  match move {
-    :levy(cards) => {
-      game.levy(seat, cards)
-      @begin_turn()
-    }
-    :order(jobs) => {
-      game.order(seat, jobs)
-      @tell(seat, briefing.progress(game, seat))
-    }
-    :undo => {
-      game.undo(seat)
-      @tell(seat, briefing.progress(game, seat))
-    }
-    :done => {
-      year = game.year()
-      game.finish(seat)
-      if game.year() == year {
-        @tell_all("{@seats[seat].name} is done. {briefing.waiting_for(game)}")
-      } else {
-        is_over = game.is_over()
-        @send_bills()
-        if is_over { @finish_game() } else { @begin_turn() }
-      }
-    }
-  }
-}
-
-// Returns a computer player that the game is waiting for.
-fn Town.computer_to_move(self) -> (Int, Level)? {
-  claim if result is some((seat, _)) { 0 <= seat < @seats.size and @seats[seat].is_computer() }
-  claim (result is not none) == awaits_computer(self)
-
-  game = try @game
-  for index, seat in @seats {
-    if seat.presence is :computer(level) and game.is_waiting_for(index) { return (index, level) }
-  }
-
-  none
-}
-
-// Computer players move as soon as they may, in the change that gave them the turn. So their time
-// never runs out, however busy the server is, and they remodel before any person has.
-fn Town.play_computers(edit self) {
-  claim holds_after_computer_moves(old self, self)
-  claim gives_full_turns(old self, self)
-  claim not awaits_computer(self)
-
-  while @computer_to_move() is some((seat, level)) and @game is some(game) {
-    invariant holds_after_computer_moves(old self, self)
-
-    for move in computer.moves(level, game, seat) {
-      // As in `act`, each stage is proved apart.
-      spec waiting = self
-      @play(seat, move) catch _ { panic("the game refused a computer player's move") }
-      prove holds_after_computer_moves(waiting, self)
-      proof computers_play_on(old self, waiting, self)
-    }
-  }
-}
-
-fn Town.send_bills(edit self) {
-  game = @game else panic("there's no game")
-  past = game.last_year else panic("no year has ended")
-  for seat in @listeners() { @tell(seat, briefing.year_in_review(game, seat, past)) }
-}
-
-// Starts the turn's time, and tells everyone what happens next.
-fn Town.begin_turn(edit self) {
-  @deadline = Clock.monotonic() + @turn_time
-  @has_reminded = @turn_time <= reminder_time
-  for seat in @listeners() { @tell(seat, @situation(seat)) }
-}
-
-// Announces the winner, keeps the result, and leaves the town ready for another game.
-fn Town.finish_game(edit self) {
-  require @game is some(ending) and ending.is_over()
-
-  game = @game else panic("there's no game")
-  @tell_all(briefing.situation(game, 0))
-  @outcome = Frozen.of(Outcome(game, @seats.map(seat => seat.key), Clock.monotonic()))
-  @game = none
-  @reset_seats()
-  @tell_all(@roll_call())
 }
 
 fn Town.situation(self, seat: Int) -> Text {
@@ -352,17 +202,6 @@ fn Town.stop_waiting_for(edit self, seat: Int, now: MonotonicTime) {
   @play(seat, if is_assessing { :levy(copy deal.default_cards) } else { :done }) catch _ {
     panic("the game refused the move that it was waiting for")
   }
-}
-
-fn Town.abandon_game(edit self) {
-  claim notes_abandoned_game(old self, self)
-
-  if @outcome is some(latest) {
-    @outcome = Frozen.of(latest.after_abandoned_game(@seats.map(seat => seat.key)))
-  }
-
-  @game = none
-  @seats.clear()
 }
 
 // Does whatever has fallen due.

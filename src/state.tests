@@ -1,12 +1,60 @@
 import sim
-import ./command
+import ./command { Command }
 import ./house { Bay, Job }
+import ./rollback { attempt }
 import ./wire { final_scores, last_bill }
+
+const no_seat = "no seat"
+
+// Runs a command as a connection does, and returns the refusal if it fails.
+fn State.run(edit self, client: ClientId, given: Command) -> Text? {
+  var tx = Tx.for_test()
+  attempt(edit self, draft => match given {
+    :join(name, town) => draft.join(edit tx, client, name, town)
+    :rejoin(town, key) => _ = draft.rejoin(edit tx, client, town, key)
+    :in_town(action) => draft.act(edit tx, client, action)
+    :help | :rules | :quit => panic("that command doesn't reach the state")
+  }) catch failure {
+    return match failure {
+      Refusal(refusal) => "! {refusal.reason}\n"
+      NoSuchSeat(_) => no_seat
+    }
+  }
+
+  none
+}
+
+// The same, for a line that's a well-formed command.
+fn State.type_line(edit self, client: ClientId, line: Str) -> Text? {
+  @run(client, (command.parse(line) catch _ { none }) else panic("not a command: {line}"))
+}
+
+// Returns the reply to a line, after anything else that the client had yet to be sent.
+fn State.say(edit self, client: ClientId, line: Str) -> Text {
+  refusal = @type_line(client, line) else ""
+  @take_outbox(client).text + refusal
+}
+
+fn key_in(welcome: Str) -> Text { welcome.cut('\n').0.last_bytes(32) }
 
 fn State.seat(edit self, edit tx: Tx, name: Str, town: Str) -> ClientId {
   client = @connect()
   @join(edit tx, client, name, town)
   client
+}
+
+// Founds a town and starts a game in it, and returns its two players.
+fn State.start_game(edit self, edit tx: Tx, town: Str) -> List<ClientId> {
+  clients: List<ClientId> = [@seat(edit tx, "ann", town), @seat(edit tx, "bob", town)]
+  @act(edit tx, clients[0], :start)
+  clients
+}
+
+// Returns the line that takes the seat back.
+fn State.cut_off(edit self, edit tx: Tx, client: ClientId, town: Str) -> Text {
+  key = key_in(@take_outbox(client).text)
+  @disconnect(edit tx, client)
+  "rejoin {town} {key}"
 }
 
 test "a full server closes games that everyone has left, and no others" {
@@ -53,25 +101,18 @@ type Step =
   | wait_a_minute
   | wait_a_turn
 
-// Runs a change on a copy, which a refusal drops, as the server does.
-fn State.attempt(edit self, change: fn(edit State) fails Refusal) {
-  var draft = copy self
-  change(edit draft) catch _ { return }
-  self = draft
-}
-
 test "no mix of moves, absences and delays breaks a town" (steps: List<(Who, Step)>) {
   var state = State { turn_time: 5m }, tx = Tx.for_test()
   var clients = List.filled_by(3, index => state.seat(edit tx, "p{index}", "bath"))
-  keys = clients.map(client => state.take_outbox(client).text.cut('\n').0.last_bytes(32) + "")
+  keys = clients.map(client => key_in(state.take_outbox(client).text))
   state.act(edit tx, clients[0], :start)
   for (who, step) in steps {
     client = clients[who]
     match step {
-      :act(action) => state.attempt(draft => draft.act(edit tx, client, action))
-      :levy => state.attempt(draft => draft.act(edit tx, client, :play(:levy([2, 4, 8]))))
-      :order(job) => state.attempt(draft => draft.act(edit tx, client, :play(:order([job]))))
-      :done => state.attempt(draft => draft.act(edit tx, client, :play(:done)))
+      :act(action) => _ = state.run(client, :in_town(action))
+      :levy => _ = state.run(client, :in_town(:play(:levy([2, 4, 8]))))
+      :order(job) => _ = state.run(client, :in_town(:play(:order([job]))))
+      :done => _ = state.run(client, :in_town(:play(:done)))
       :reconnect => {
         state.disconnect(edit tx, client)
         clients[who] = state.connect()
@@ -153,7 +194,7 @@ type Trio { state: State, clients: List<ClientId>, keys: List<Text> }
 fn Trio.new() -> Trio {
   var state = State { turn_time: 5m }, tx = Tx.for_test()
   clients = ["ann", "bob", "cat"].map(name => state.seat(edit tx, name, "bath"))
-  keys = clients.map(client => state.take_outbox(client).text.cut('\n').0.last_bytes(32) + "")
+  keys = clients.map(client => key_in(state.take_outbox(client).text))
   state.act(edit tx, clients[0], :start)
   Trio { state, clients: copy clients[..], keys: copy keys[..] }
 }
@@ -174,9 +215,9 @@ type Deed =
   | rejoin
   | pause
 
-// Returns the reason, if it's refused. As on the server, that then changes nothing.
+// Returns the refusal, if there is one.
 fn Trio.perform(edit self, who: Who, deed: Deed) -> Text? {
-  var draft = copy @state, tx = Tx.for_test()
+  var tx = Tx.for_test()
   names: List<Text> = ["ann", "bob", "cat"]
   action: Action = match deed {
     :look => :ask(:look)
@@ -193,18 +234,13 @@ fn Trio.perform(edit self, who: Who, deed: Deed) -> Text? {
     :leave | :rejoin => {
       @state.disconnect(edit tx, @clients[who])
       @clients[who] = @state.connect()
-      if deed is :rejoin {
-        _ = @state.rejoin(edit tx, @clients[who], "bath", @keys[who]) catch _ { return "no seat" }
-      }
-
-      return none
+      if deed is :leave { return none }
+      return @state.run(@clients[who], :rejoin("bath", @keys[who]))
     }
     :pause => return none
   }
 
-  draft.act(edit tx, @clients[who], action) catch refusal { return refusal.reason }
-  @state = draft
-  none
+  @state.run(@clients[who], :in_town(action))
 }
 
 fn Trio.heard_by(edit self, who: Who) -> Text { @state.take_outbox(@clients[who]).text }
@@ -238,35 +274,7 @@ test "bob and cat can't tell what ann has ordered, whatever anyone does" (
   }
 }
 
-const no_seat = "no seat"
 const abandoned = "Your last game was abandoned, and has no result. This is the one before it.\n"
-
-// Runs a line as a connection does, and returns the refusal if it fails. That changes nothing.
-fn State.type_line(edit self, client: ClientId, line: Str) -> Text? {
-  var draft = copy self, tx = Tx.for_test()
-  match command.parse(line) {
-    some(:join(name, town)) => draft.join(edit tx, client, name, town)
-    some(:rejoin(town, key)) => _ = draft.rejoin(edit tx, client, town, key)
-    some(:in_town(action)) => draft.act(edit tx, client, action)
-    else => panic("that line doesn't reach the state")
-  } catch failure {
-    return match failure {
-      Refusal(refusal) => "! {refusal.reason}\n"
-      NoSuchSeat(_) => no_seat
-    }
-  }
-
-  self = draft
-  none
-}
-
-// Returns the reply to a line, after anything else that the client had yet to be sent.
-fn State.say(edit self, client: ClientId, line: Str) -> Text {
-  refusal = @type_line(client, line) else ""
-  @take_outbox(client).text + refusal
-}
-
-fn key_in(welcome: Str) -> Text { welcome.cut('\n').0.last_bytes(32) }
 
 // Someone who has joined bath. If they join again, even under the same name, they're someone else.
 data Guest {
@@ -458,20 +466,6 @@ test "whoever comes and goes, a result is what its players were told, and is sho
       == (club.guests.any(guest => guest.presence is not :seatless)
         or (club.latest is some(told) and Clock.monotonic() - told.at < 10m))
   }
-}
-
-// Founds a town and starts a game in it, and returns its two players.
-fn State.start_game(edit self, edit tx: Tx, town: Str) -> List<ClientId> {
-  clients: List<ClientId> = [@seat(edit tx, "ann", town), @seat(edit tx, "bob", town)]
-  @act(edit tx, clients[0], :start)
-  clients
-}
-
-// Returns the line that takes the seat back.
-fn State.cut_off(edit self, edit tx: Tx, client: ClientId, town: Str) -> Text {
-  key = key_in(@take_outbox(client).text)
-  @disconnect(edit tx, client)
-  "rejoin {town} {key}"
 }
 
 test "a game outlasts a visitor who founds and leaves more than the server holds" {

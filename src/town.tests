@@ -1,4 +1,5 @@
 import tasks
+import ./rollback { attempt }
 
 const names: List<Text> = ["ann", "bob", "cat"]
 const cat = 2  // She never leaves, so she hears all that's announced.
@@ -42,12 +43,10 @@ fn Witness.listen(edit self) {
 
 fn Witness.is_here(self, who: Who) -> Bool { @town.seats.any(seat => seat.presence == :here(who)) }
 
-// Returns the reason, if it's refused. As on the server, that then changes nothing.
-fn Witness.attempt(edit self, who: Who, action: Action) -> Text? {
+// Returns the reason, if it's refused.
+fn Witness.act(edit self, who: Who, action: Action) -> Text? {
   if not @is_here(who) { return none }
-  var draft = copy @town
-  draft.act(who, action) catch refusal { return refusal.reason }
-  @town = draft
+  attempt(edit @town, draft => draft.act(who, action)) catch refusal { return refusal.reason }
   none
 }
 
@@ -60,7 +59,7 @@ fn standing(game: Game?) -> List<Text> {
 fn Witness.say_done(edit self, who: Who) {
   if not @is_here(who) { return }
   before = copy @town
-  refusal = @attempt(who, :play(:done))
+  refusal = @act(who, :play(:done))
   if @cut_short.swap_remove(names[who]) is some(at) and Clock.monotonic() - at < 10s {
     expect @town.mail == [Message { to: who, text: "! That year has already ended." }]
     expect standing(@town.game) == standing(before.game) and @town.deadline == before.deadline
@@ -86,11 +85,11 @@ fn Witness.take_step(edit self, step: Step) {
   match step {
     :done(who) => @say_done(who)
     :ask_and_undo(who) => {
-      for question in [Question.scores, :pay] { _ = @attempt(who, :ask(question)) }
-      _ = @attempt(who, :play(:undo))
+      for question in [Question.scores, :pay] { _ = @act(who, :ask(question)) }
+      _ = @act(who, :play(:undo))
     }
-    :levy => for who in 0..3 { _ = @attempt(who, :play(:levy([1, 3, 7]))) }
-    :start => _ = @attempt(cat, :start)
+    :levy => for who in 0..3 { _ = @act(who, :play(:levy([1, 3, 7]))) }
+    :start => _ = @act(cat, :start)
     :leave(who) => if who != cat and @is_here(who) { @town.leave(who) }
     :rejoin(who) => _ = @town.rejoin(who, @keys[who]) catch _ { none }
     :wait(seconds) => @wait(1s * seconds)

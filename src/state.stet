@@ -26,8 +26,8 @@ data Client { outbox: Outbox = Outbox {}, town: Text? = none }
 
 pub type State {
   turn_time: Duration,
-  max_towns: Int = most_towns,
-  towns: Table<Text, Town> = Table(),
+  max_towns: Int,
+  pub readonly towns: Table<Text, Town> = Table(),
   // The towns with nobody connected, by number. Searching `towns` for each new one on a full server
   // would take long enough to hold up turns.
   vacant_towns: Table<Int, Text> = Table(),
@@ -35,6 +35,8 @@ pub type State {
   next_client: ClientId = 0,
   next_town: Int = 0,
 }
+
+pub fn State.new(turn_time: Duration, max_towns: Int) -> State { State { turn_time, max_towns } }
 
 fn State.visit_tables(edit self, edit visitor: Visitor) {
   @towns.visit(edit visitor)
@@ -44,7 +46,7 @@ fn State.visit_tables(edit self, edit visitor: Visitor) {
 
 pub fn new(turn_time: Duration) -> SharedState<State> {
   max_towns = towns_that_fit(runtime.read(:memory_limit))
-  shared_state.new(State { turn_time, max_towns }, State.visit_tables)
+  shared_state.new(State(turn_time, max_towns), State.visit_tables)
 }
 
 // Each town has room to grow to its largest. Going by the memory in use as it's founded would leave
@@ -144,7 +146,7 @@ pub fn State.act(edit self, edit tx: Tx, client: ClientId, action: Action) fails
   @deliver_mail(edit tx, town)
 }
 
-fn State.tick(edit self, edit tx: Tx, town: Str) {
+pub fn State.tick(edit self, edit tx: Tx, town: Str) {
   edit ticking = @towns.get_to_edit(town) else return  // Its last player may have just left.
   ticking.tick(Clock.monotonic())
   @deliver_mail(edit tx, town)

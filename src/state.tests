@@ -1,72 +1,20 @@
 import sim
-import ./command { Command }
 import ./house { Bay, Job }
-import ./rollback { attempt }
+import ./test_server { TestServer, key_in, no_seat }
 import ./wire { final_scores, last_bill }
 
-const no_seat = "no seat"
-
-// Runs a command as a connection does, and returns the refusal if it fails.
-fn State.run(edit self, client: ClientId, given: Command) -> Text? {
-  var tx = Tx.for_test()
-  attempt(edit self, draft => match given {
-    :join(name, town) => draft.join(edit tx, client, name, town)
-    :rejoin(town, key) => _ = draft.rejoin(edit tx, client, town, key)
-    :in_town(action) => draft.act(edit tx, client, action)
-    :help | :rules | :quit => panic("that command doesn't reach the state")
-  }) catch failure {
-    return match failure {
-      Refusal(refusal) => "! {refusal.reason}\n"
-      NoSuchSeat(_) => no_seat
-    }
-  }
-
-  none
-}
-
-// The same, for a line that's a well-formed command.
-fn State.type_line(edit self, client: ClientId, line: Str) -> Text? {
-  @run(client, (command.parse(line) catch _ { none }) else panic("not a command: {line}"))
-}
-
-// Returns the reply to a line, after anything else that the client had yet to be sent.
-fn State.say(edit self, client: ClientId, line: Str) -> Text {
-  refusal = @type_line(client, line) else ""
-  @take_outbox(client).text + refusal
-}
-
-fn key_in(welcome: Str) -> Text { welcome.cut('\n').0.last_bytes(32) }
-
-fn State.seat(edit self, edit tx: Tx, name: Str, town: Str) -> ClientId {
-  client = @connect()
-  @join(edit tx, client, name, town)
-  client
-}
-
-// Founds a town and starts a game in it, and returns its two players.
-fn State.start_game(edit self, edit tx: Tx, town: Str) -> List<ClientId> {
-  clients: List<ClientId> = [@seat(edit tx, "ann", town), @seat(edit tx, "bob", town)]
-  @act(edit tx, clients[0], :start)
-  clients
-}
-
-// Returns the line that takes the seat back.
-fn State.cut_off(edit self, edit tx: Tx, client: ClientId, town: Str) -> Text {
-  key = key_in(@take_outbox(client).text)
-  @disconnect(edit tx, client)
-  "rejoin {town} {key}"
-}
+const no_room = "! There's no room for another town. Try again later.\n"
 
 test "a full server closes games that everyone has left, and no others" {
-  var state = State { turn_time: 5m, max_towns: 1 }, tx = Tx.for_test()
-  ann = state.seat(edit tx, "ann", "bath")
-  bob = state.seat(edit tx, "bob", "bath")
-  state.act(edit tx, ann, :start)
-  state.disconnect(edit tx, ann)
-  expect state.seat(edit tx, "cat", "york") fails Refusal { .. }
-  state.disconnect(edit tx, bob)
-  _ = state.seat(edit tx, "cat", "york")
-  expect state.towns.keys() == ["york"]
+  var server = TestServer(5m, max_towns: 1)
+  ann = server.seat("ann", "bath")
+  bob = server.seat("bob", "bath")
+  server.obey(ann, "start")
+  server.disconnect(ann)
+  expect server.type_line(server.connect(), "join cat york") == no_room
+  server.disconnect(bob)
+  _ = server.seat("cat", "york")
+  expect server.state.towns.keys() == ["york"]
 }
 
 test "the server holds ten towns for each MB of its memory, up to 10,000" {
@@ -76,15 +24,15 @@ test "the server holds ten towns for each MB of its memory, up to 10,000" {
 }
 
 test "a player who stops reading is cut off, and the others aren't" {
-  var state = State { turn_time: 5m }, tx = Tx.for_test()
-  ann = state.seat(edit tx, "ann", "bath")
-  bob = state.seat(edit tx, "bob", "bath")
+  var server = TestServer(5m)
+  ann = server.seat("ann", "bath")
+  bob = server.seat("bob", "bath")
   for _ in 0..1000 {
-    state.disconnect(edit tx, state.seat(edit tx, "cat", "bath"))
-    expect not state.take_outbox(bob).is_last
+    server.disconnect(server.seat("cat", "bath"))
+    expect not server.state.take_outbox(bob).is_last
   }
 
-  outbox = state.take_outbox(ann)
+  outbox = server.state.take_outbox(ann)
   expect outbox.is_last and outbox.text.ends_with("You fell too far behind.\n")
   expect outbox.text.size < 65 << 10
 }
@@ -102,101 +50,101 @@ type Step =
   | wait_a_turn
 
 test "no mix of moves, absences and delays breaks a town" (steps: List<(Who, Step)>) {
-  var state = State { turn_time: 5m }, tx = Tx.for_test()
-  var clients = List.filled_by(3, index => state.seat(edit tx, "p{index}", "bath"))
-  keys = clients.map(client => key_in(state.take_outbox(client).text))
-  state.act(edit tx, clients[0], :start)
+  var server = TestServer(5m)
+  var clients = List.filled_by(3, index => server.seat("p{index}", "bath"))
+  keys = clients.map(client => key_in(server.heard_by(client)))
+  server.obey(clients[0], "start")
   for (who, step) in steps {
     client = clients[who]
     match step {
-      :act(action) => _ = state.run(client, :in_town(action))
-      :levy => _ = state.run(client, :in_town(:play(:levy([2, 4, 8]))))
-      :order(job) => _ = state.run(client, :in_town(:play(:order([job]))))
-      :done => _ = state.run(client, :in_town(:play(:done)))
+      :act(action) => _ = server.run(client, :in_town(action))
+      :levy => _ = server.run(client, :in_town(:play(:levy([2, 4, 8]))))
+      :order(job) => _ = server.run(client, :in_town(:play(:order([job]))))
+      :done => _ = server.run(client, :in_town(:play(:done)))
       :reconnect => {
-        state.disconnect(edit tx, client)
-        clients[who] = state.connect()
+        server.disconnect(client)
+        clients[who] = server.connect()
       }
-      :rejoin => _ = state.type_line(client, "rejoin bath {keys[(who + 1) % 3]}")
+      :rejoin => _ = server.type_line(client, "rejoin bath {keys[(who + 1) % 3]}")
       :wait_a_minute => _ = tasks.sleep(1m)
       :wait_a_turn => _ = tasks.sleep(5m)
     }
 
-    state.tick(edit tx, "bath")
-    expect not state.towns.any((_, town) => town.needs_tick(Clock.monotonic()))
+    server.tick("bath")
+    expect not server.needs_tick()
   }
 
-  for client in clients { state.disconnect(edit tx, client) }
+  for client in clients { server.disconnect(client) }
   _ = tasks.sleep(2m)
-  state.tick(edit tx, "bath")
-  expect state.towns.get("bath")?.can_close(Clock.monotonic() + 10m) else true
+  server.tick("bath")
+  expect server.state.towns.get("bath")?.can_close(Clock.monotonic() + 10m) else true
   _ = tasks.sleep(10m)
-  state.tick(edit tx, "bath")
-  expect state.towns.is_empty() and state.clients.is_empty()
+  server.tick("bath")
+  expect server.state.towns.is_empty() and server.state.clients.is_empty()
 }
 
 test "a town whose game ends with everyone away keeps just its result, for ten minutes" {
-  var state = State { turn_time: 1s }, tx = Tx.for_test()
-  clients = ["ann", "bob"].map(name => state.seat(edit tx, name, "bath"))
-  state.act(edit tx, clients[0], :start)
-  key = key_in(state.take_outbox(clients[0]).text)
-  for client in clients { state.disconnect(edit tx, client) }
+  var server = TestServer(1s)
+  clients = ["ann", "bob"].map(name => server.seat(name, "bath"))
+  server.obey(clients[0], "start")
+  key = key_in(server.heard_by(clients[0]))
+  for client in clients { server.disconnect(client) }
   for _ in 0..12 {
-    expect state.towns.has("bath")
+    expect server.state.towns.has("bath")
     _ = tasks.sleep(1s)
-    state.tick(edit tx, "bath")
+    server.tick("bath")
   }
 
   _ = tasks.sleep(599s)
-  expect not state.towns.at("bath").needs_tick(Clock.monotonic())
-  expect state.say(state.connect(), "rejoin bath {key}").contains("The tax is repealed")
+  expect not server.state.towns.at("bath").needs_tick(Clock.monotonic())
+  expect server.say(server.connect(), "rejoin bath {key}").contains("The tax is repealed")
   _ = tasks.sleep(1s)
-  expect state.say(state.connect(), "rejoin bath {key}") == no_seat
-  state.tick(edit tx, "bath")
-  expect state.towns.is_empty()
+  expect server.say(server.connect(), "rejoin bath {key}") == no_seat
+  server.tick("bath")
+  expect server.state.towns.is_empty()
 }
 
 test "a tick that panics changes nothing, and other towns' turns still end" {
-  var state = State { turn_time: 10s }, tx = Tx.for_test(), anns = List<ClientId>()
+  var server = TestServer(10s), anns = List<ClientId>()
   for town in ["bath", "york", "hull"] {
-    anns.push(state.seat(edit tx, "ann", town))
-    bob = state.seat(edit tx, "bob", town)
-    state.act(edit tx, bob, :start)
-    if town == "york" { state.clients.remove(bob) }  // Delivering his mail will panic.
+    anns.push(server.seat("ann", town))
+    bob = server.seat("bob", town)
+    server.obey(bob, "start")
+    if town == "york" { server.state.clients.remove(bob) }  // Delivering his mail will panic.
   }
 
   sim.allow_panics(3)
-  with Shared = shared_state.new(state, State.visit_tables) {
+  with Shared = shared_state.new(server.state, State.visit_tables) {
     _ = tasks.within(12s, keep_time)
-    heard = anns.map(ann => shared_state.change(Shared, (server, _) => server.take_outbox(ann)))
+    heard = anns.map(ann => shared_state.change(Shared, (state, _) => state.take_outbox(ann)))
     expect heard.map(outbox => outbox.text.contains("ann's tax ==")) == [true, false, true]
   }
 }
 
 test "a turn ends on time with any number of hard players, whether or not anyone is connected" {
   (hard_players, stays) = (each(1..=5), each(false, true))
-  var state = State { turn_time: 10s }, tx = Tx.for_test()
-  ann = state.seat(edit tx, "ann", "bath")
-  for _ in 0..hard_players { state.act(edit tx, ann, :invite(:hard)) }
-  state.act(edit tx, ann, :start)
-  if not stays { state.disconnect(edit tx, ann) }
+  var server = TestServer(10s)
+  ann = server.seat("ann", "bath")
+  for _ in 0..hard_players { server.obey(ann, "invite hard") }
+  server.obey(ann, "start")
+  if not stays { server.disconnect(ann) }
 
-  deadline = state.towns.at("bath").deadline
-  with Shared = shared_state.new(state, State.visit_tables) {
+  deadline = server.state.towns.at("bath").deadline
+  with Shared = shared_state.new(server.state, State.visit_tables) {
     _ = tasks.within(12s, keep_time)
-    expect shared_state.read(Shared, server => server.towns.at("bath").deadline) >= deadline + 10s
+    expect shared_state.read(Shared, state => state.towns.at("bath").deadline) >= deadline + 10s
   }
 }
 
 // A game of three, in which each player keeps to their own seat.
-type Trio { state: State, clients: List<ClientId>, keys: List<Text> }
+type Trio { server: TestServer, clients: List<ClientId>, keys: List<Text> }
 
 fn Trio.new() -> Trio {
-  var state = State { turn_time: 5m }, tx = Tx.for_test()
-  clients = ["ann", "bob", "cat"].map(name => state.seat(edit tx, name, "bath"))
-  keys = clients.map(client => key_in(state.take_outbox(client).text))
-  state.act(edit tx, clients[0], :start)
-  Trio { state, clients: copy clients[..], keys: copy keys[..] }
+  var server = TestServer(5m)
+  clients = ["ann", "bob", "cat"].map(name => server.seat(name, "bath"))
+  keys = clients.map(client => key_in(server.heard_by(client)))
+  server.obey(clients[0], "start")
+  Trio { server, clients: copy clients[..], keys: copy keys[..] }
 }
 
 type Deed =
@@ -217,7 +165,6 @@ type Deed =
 
 // Returns the refusal, if there is one.
 fn Trio.perform(edit self, who: Who, deed: Deed) -> Text? {
-  var tx = Tx.for_test()
   names: List<Text> = ["ann", "bob", "cat"]
   action: Action = match deed {
     :look => :ask(:look)
@@ -232,23 +179,18 @@ fn Trio.perform(edit self, who: Who, deed: Deed) -> Text? {
     :undo => :play(:undo)
     :done => :play(:done)
     :leave | :rejoin => {
-      @state.disconnect(edit tx, @clients[who])
-      @clients[who] = @state.connect()
+      @server.disconnect(@clients[who])
+      @clients[who] = @server.connect()
       if deed is :leave { return none }
-      return @state.run(@clients[who], :rejoin("bath", @keys[who]))
+      return @server.run(@clients[who], :rejoin("bath", @keys[who]))
     }
     :pause => return none
   }
 
-  @state.run(@clients[who], :in_town(action))
+  @server.run(@clients[who], :in_town(action))
 }
 
-fn Trio.heard_by(edit self, who: Who) -> Text { @state.take_outbox(@clients[who]).text }
-
-fn Trio.tick(edit self) {
-  var tx = Tx.for_test()
-  @state.tick(edit tx, "bath")
-}
+fn Trio.heard_by(edit self, who: Who) -> Text { @server.heard_by(@clients[who]) }
 
 test "bob and cat can't tell what ann has ordered, whatever anyone does" (
   bay: Bay,
@@ -265,8 +207,8 @@ test "bob and cat can't tell what ann has ordered, whatever anyone does" (
     refusal = busy.perform(who, deed)
     is_secret = who == 0 and deed is :order(_) | :undo
     if not is_secret { expect idle.perform(who, deed) == refusal }
-    idle.tick()
-    busy.tick()
+    idle.server.tick("bath")
+    busy.server.tick("bath")
 
     heard = (idle.heard_by(1), idle.heard_by(2))
     if heard.1.contains("== The bills") { return }
@@ -292,7 +234,7 @@ data Told { game: Int, keys: List<Text>, scores: Text, at: MonotonicTime }
 
 // A town, and beside it what its guests know from what they've done and heard. No turn runs out.
 type Club {
-  state: State = State { turn_time: 1000h },
+  server: TestServer = TestServer(1000h),
   guests: List<Guest> = [],
   games: Int = 0,
   is_playing: Bool = false,
@@ -308,8 +250,8 @@ fn Club.connected(self) -> List<ClientId> {
 }
 
 fn Club.join(edit self, name: Str) {
-  client = @state.connect()
-  welcome = @state.say(client, "join {name} bath")
+  client = @server.connect()
+  welcome = @server.say(client, "join {name} bath")
   is_taken = @guests.any(guest => guest.name == name and guest.presence is not :seatless)
   expect welcome.starts_with("! ") == (@is_playing or is_taken)
   if not welcome.starts_with("! ") {
@@ -318,11 +260,10 @@ fn Club.join(edit self, name: Str) {
 }
 
 fn Club.wait(edit self, time: Duration) {
-  var tx = Tx.for_test()
   _ = tasks.sleep(time)
   now = Clock.monotonic()
-  if @state.towns.any((_, town) => town.needs_tick(now)) { @state.tick(edit tx, "bath") }
-  expect not @state.towns.any((_, town) => town.needs_tick(now))
+  if @server.needs_tick() { @server.tick("bath") }
+  expect not @server.needs_tick()
 
   if @connected().is_empty()
       and not @guests.any(guest => guest.presence is :away(since) and now - since < 2m) {
@@ -338,13 +279,13 @@ fn Club.play_out(edit self) {
   var scores: Text? = none
   while scores is none {
     for line in ["levy 1 3 7", "done"] {
-      for client in @connected() { _ = @state.type_line(client, line) }
+      for client in @connected() { _ = @server.type_line(client, line) }
       @wait(0s)
     }
 
     for edit guest in @guests {
       :connected(client) = guest.presence else continue
-      heard = @state.take_outbox(client).text
+      heard = @server.heard_by(client)
       if heard.contains("The tax is repealed") {
         (scores, guest.last_bill) = (final_scores(heard), last_bill(heard))
       }
@@ -366,23 +307,22 @@ fn Club.play_out(edit self) {
 }
 
 fn Club.undergo(edit self, event: Event) {
-  var tx = Tx.for_test()
   match event {
     :join(who) => @join("p{who}")
     :leave(pick) => {
       edit guest = @guests[Int(pick) % @guests.size]
       :connected(client) = guest.presence else return
-      @state.disconnect(edit tx, client)
+      @server.disconnect(client)
       guest.presence = if @is_playing { :away(Clock.monotonic()) } else { :seatless }
     }
     :rejoin(pick) => {
       edit guest = @guests[Int(pick) % @guests.size]
-      client = @state.connect()
-      _ = @state.say(client, "rejoin bath {guest.key}")
+      client = @server.connect()
+      _ = @server.say(client, "rejoin bath {guest.key}")
       if guest.presence is not :seatless { guest.presence = :connected(client) }
     }
     :start => if @connected().size >= 2 {
-      _ = @state.type_line(@connected()[0], "start")
+      _ = @server.type_line(@connected()[0], "start")
       if not @is_playing { @games += 1 }
       @is_playing = true
       for edit guest in @guests {
@@ -397,7 +337,7 @@ fn Club.undergo(edit self, event: Event) {
     :wait(minutes) => @wait(1m * minutes)
   }
 
-  for client in @connected() { _ = @state.take_outbox(client) }
+  for client in @connected() { _ = @server.heard_by(client) }
 }
 
 fn Club.played_latest(self, guest: Guest) -> Bool {
@@ -405,9 +345,9 @@ fn Club.played_latest(self, guest: Guest) -> Bool {
 }
 
 fn Club.check_key(self, guest: Guest) {
-  var state = copy @state
-  stranger = state.connect()
-  reply = state.say(stranger, "rejoin bath {guest.key}")
+  var server = copy @server
+  stranger = server.connect()
+  reply = server.say(stranger, "rejoin bath {guest.key}")
   if guest.presence is not :seatless {
     expect reply.starts_with("{guest.name} is back.\n")
     return
@@ -420,26 +360,26 @@ fn Club.check_key(self, guest: Guest) {
     expect reply == no_seat
   }
 
-  expect state.say(stranger, "scores") == "! First say `join NAME`.\n"
-  expect @connected().all(client => not state.has_output(client))
+  expect server.say(stranger, "scores") == "! First say `join NAME`.\n"
+  expect @connected().all(client => not server.state.has_output(client))
 }
 
 fn Club.check_questions(self, guest: Guest) {
   :connected(client) = guest.presence else return
-  var state = copy @state
+  var server = copy @server
   if @is_playing {
-    expect not state.say(client, "scores").contains("repealed")
+    expect not server.say(client, "scores").contains("repealed")
   } else if @played_latest(guest) {
-    expect state.say(client, "scores") == @latest?.scores
-    expect state.say(client, "bill") == "Your bill for 1701:\n{guest.last_bill else ""}"
+    expect server.say(client, "scores") == @latest?.scores
+    expect server.say(client, "bill") == "Your bill for 1701:\n{guest.last_bill else ""}"
     for other in @guests {
       if other != guest and @played_latest(other) and other.last_bill is some(bill) {
-        expect state.say(client, "bill {other.name}") == "{other.name}'s bill for 1701:\n{bill}"
+        expect server.say(client, "bill {other.name}") == "{other.name}'s bill for 1701:\n{bill}"
       }
     }
   } else {
     for line in ["scores", "bill", "house", "bill p0", "house p0"] {
-      expect state.say(client, line).starts_with("! The game hasn't started.")
+      expect server.say(client, line).starts_with("! The game hasn't started.")
     }
   }
 }
@@ -462,42 +402,42 @@ test "whoever comes and goes, a result is what its players were told, and is sho
     }
 
     // A town is kept just for a seat or for a recent result.
-    expect club.state.towns.has("bath")
+    expect club.server.state.towns.has("bath")
       == (club.guests.any(guest => guest.presence is not :seatless)
         or (club.latest is some(told) and Clock.monotonic() - told.at < 10m))
   }
 }
 
 test "a game outlasts a visitor who founds and leaves more than the server holds" {
-  var state = State { turn_time: 5m, max_towns: 20 }, tx = Tx.for_test()
-  clients = state.start_game(edit tx, "bath")
-  for line in ["levy 1 3 7", "open n1", "brick n1"] { _ = state.type_line(clients[0], line) }
-  rejoins = clients.map(client => state.cut_off(edit tx, client, "bath"))
+  var server = TestServer(5m, max_towns: 20)
+  clients = server.start_game("bath")
+  for line in ["levy 1 3 7", "open n1", "brick n1"] { _ = server.type_line(clients[0], line) }
+  rejoins = clients.map(client => server.cut_off(client, "bath"))
   for game in 0..50 {
-    for client in state.start_game(edit tx, "left{game}") { state.disconnect(edit tx, client) }
+    for client in server.start_game("left{game}") { server.disconnect(client) }
   }
 
-  expect state.say(state.connect(), rejoins[0]).contains("brick n1 (")
-  expect state.say(state.connect(), rejoins[1]).starts_with("bob is back.")
+  expect server.say(server.connect(), rejoins[0]).contains("brick n1 (")
+  expect server.say(server.connect(), rejoins[1]).starts_with("bob is back.")
 }
 
 test "a new town on a full server closes just the newest that has nobody connected" {
-  var state = State { turn_time: 5m, max_towns: 5 }, tx = Tx.for_test()
+  var server = TestServer(5m, max_towns: 5)
   towns = ["ely", "bath", "rye", "york", "hull"]
-  players = towns.map(town => state.start_game(edit tx, town))
+  players = towns.map(town => server.start_game(town))
   rejoins = [2, 3, 0].map(index => {
-    state.disconnect(edit tx, players[index][1])
-    state.cut_off(edit tx, players[index][0], towns[index])
+    server.disconnect(players[index][1])
+    server.cut_off(players[index][0], towns[index])
   })
 
-  _ = state.seat(edit tx, "cat", "kew")
-  expect state.towns.keys().sorted() == ["bath", "ely", "hull", "kew", "rye"]
-  expect rejoins.map(line => state.say(state.connect(), line).starts_with("ann is back."))
+  _ = server.seat("cat", "kew")
+  expect server.state.towns.keys().sorted() == ["bath", "ely", "hull", "kew", "rye"]
+  expect rejoins.map(line => server.say(server.connect(), line).starts_with("ann is back."))
     == [true, false, true]
 }
 
 // A server with room for four towns, and beside it a plain list of them, oldest first.
-type County { state: State = State { turn_time: 5m, max_towns: 4 }, towns: List<Listing> = [] }
+type County { server: TestServer = TestServer(5m, max_towns: 4), towns: List<Listing> = [] }
 
 data Listing { name: Text, connected: List<ClientId> = [], keys: List<Text> = [] }
 
@@ -515,12 +455,12 @@ type Traffic =
 type Traffics = List<Traffic> where it.size <= 40
 
 fn County.join(edit self, town: Str) {
-  client = @state.connect()
-  welcome = @state.say(client, "join p{client} {town}")
+  client = @server.connect()
+  welcome = @server.say(client, "join p{client} {town}")
   if not @towns.any(listing => listing.name == town) {
     if @towns.size == 4 {
       newest = @towns.find_last_where(listing => listing.connected.is_empty()) else {
-        expect welcome == "! There's no room for another town. Try again later.\n"
+        expect welcome == no_room
         return
       }
 
@@ -539,12 +479,11 @@ fn County.join(edit self, town: Str) {
 }
 
 fn County.undergo(edit self, traffic: Traffic) {
-  var tx = Tx.for_test()
   place = match traffic {
     :join(at) | :start(at) | :finish(at) | :one_leaves(at) | :all_leave(at) | :rejoin(at) => at
     :wait(minutes) => {
       _ = tasks.sleep(1m * minutes)
-      for listing in @towns { @state.tick(edit tx, listing.name) }
+      for listing in @towns { @server.tick(listing.name) }
       @forget_closed()
       return
     }
@@ -555,15 +494,15 @@ fn County.undergo(edit self, traffic: Traffic) {
   if traffic is :start(_) { @join(town) }
   edit listing = @towns.first_where(each => each.name == town) else return
   match traffic {
-    :start(_) => for client in listing.connected { _ = @state.type_line(client, "start") }
+    :start(_) => for client in listing.connected { _ = @server.type_line(client, "start") }
     :finish(_) => for _ in 0..8 {
       for line in ["levy 1 3 7", "done"] {
-        for client in listing.connected { _ = @state.say(client, line) }
+        for client in listing.connected { _ = @server.say(client, line) }
       }
     }
     :one_leaves(_) | :all_leave(_) => {
       while listing.connected.pop() is some(client) {
-        @state.disconnect(edit tx, client)
+        @server.disconnect(client)
         if traffic is :one_leaves(_) { break }
       }
 
@@ -571,8 +510,8 @@ fn County.undergo(edit self, traffic: Traffic) {
     }
     :rejoin(_) => if listing.connected.is_empty() {
       // Someone who is only shown a result isn't connected to the town.
-      client = @state.connect()
-      reply = @state.say(client, "rejoin {town} {listing.keys[listing.keys.size - 1]}")
+      client = @server.connect()
+      reply = @server.say(client, "rejoin {town} {listing.keys[listing.keys.size - 1]}")
       if reply.contains(" is back.") { listing.connected.push(client) }
     }
     :join(_) | :wait(_) => {}
@@ -581,7 +520,7 @@ fn County.undergo(edit self, traffic: Traffic) {
 
 // When an empty town closes by itself is tested above.
 fn County.forget_closed(edit self) {
-  open = @state.towns.keys()
+  open = @server.state.towns.keys()
   @towns.retain(listing => open.has(listing.name) or not listing.connected.is_empty())
 }
 
@@ -601,24 +540,24 @@ test "a new town displaces just the one that a plain list says, whoever comes an
   closing: List<Traffic> = List.filled_by(7, place => Traffic.join(6 - place))
   for traffic in opening + traffics + closing {
     county.undergo(traffic)
-    expect county.state.towns.keys().sorted()
+    expect county.server.state.towns.keys().sorted()
       == county.towns.map(listing => copy listing.name).sorted()
   }
 }
 
 test "computer players don't keep a full server from displacing their town" {
-  var state = State { turn_time: 5m, max_towns: 1 }, tx = Tx.for_test()
-  ann = state.seat(edit tx, "ann", "bath")
-  for line in ["invite", "start"] { expect state.type_line(ann, line) is none }
-  expect state.seat(edit tx, "cat", "york") fails Refusal { .. }
-  state.disconnect(edit tx, ann)
-  _ = state.seat(edit tx, "cat", "york")
-  expect state.towns.keys() == ["york"]
+  var server = TestServer(5m, max_towns: 1)
+  ann = server.seat("ann", "bath")
+  for line in ["invite", "start"] { server.obey(ann, line) }
+  expect server.type_line(server.connect(), "join cat york") == no_room
+  server.disconnect(ann)
+  _ = server.seat("cat", "york")
+  expect server.state.towns.keys() == ["york"]
 }
 
 // A town, and beside it a plain list of who should be in it, in order. No turn runs out.
 type Parish {
-  state: State = State { turn_time: 1000h },
+  server: TestServer = TestServer(1000h),
   residents: List<Resident> = [],
   is_playing: Bool = false,
 }
@@ -646,8 +585,8 @@ fn Parish.connected(self) -> List<ClientId> {
 fn Parish.has(self, name: Str) -> Bool { @residents.any(each => each.name == name) }
 
 fn Parish.join(edit self, name: Str) {
-  client = @state.connect()
-  refusal = @state.type_line(client, "join {name} bath")
+  client = @server.connect()
+  refusal = @server.type_line(client, "join {name} bath")
   last_computer = @residents.find_last_where(each => each.nature is :computer(_))
   if @is_playing {
     expect refusal == "! That town is in a game. Try `join NAME TOWN`.\n"
@@ -664,7 +603,7 @@ fn Parish.join(edit self, name: Str) {
 
 fn Parish.invite(edit self, level: Str) {
   client = @connected().first() else return
-  refusal = @state.type_line(client, "invite {level}")
+  refusal = @server.type_line(client, "invite {level}")
   if @is_playing {
     expect refusal == "! The game has already started.\n"
   } else if @residents.size == 6 {
@@ -677,7 +616,7 @@ fn Parish.invite(edit self, level: Str) {
 
 fn Parish.dismiss(edit self, name: Str) {
   client = @connected().last() else return
-  refusal = @state.type_line(client, "dismiss {name}")
+  refusal = @server.type_line(client, "dismiss {name}")
   if @is_playing {
     expect refusal == "! The game has already started.\n"
   } else if @residents.find_where(each => each.name == name and each.nature is :computer(_))
@@ -689,10 +628,9 @@ fn Parish.dismiss(edit self, name: Str) {
 }
 
 fn Parish.wait(edit self, time: Duration) {
-  var tx = Tx.for_test()
   _ = tasks.sleep(time)
   now = Clock.monotonic()
-  if @state.towns.any((_, town) => town.needs_tick(now)) { @state.tick(edit tx, "bath") }
+  if @server.needs_tick() { @server.tick("bath") }
   if @connected().is_empty()
       and not @residents.any(each => each.nature is :absent(since) and now - since < 2m) {
     @is_playing = false
@@ -707,11 +645,11 @@ fn Parish.play_out(edit self) {
   var heard = ""
   for _ in 0..16 {
     for line in ["levy 1 3 7", "done"] {
-      for client in @connected() { _ = @state.type_line(client, line) }
+      for client in @connected() { _ = @server.type_line(client, line) }
       @wait(0s)
     }
 
-    heard.add(@state.take_outbox(listener).text)
+    heard.add(@server.heard_by(listener))
   }
 
   expect heard.contains("The tax is repealed")
@@ -729,20 +667,19 @@ fn final_table(heard: Str) -> Text {
 }
 
 fn Parish.undergo(edit self, happening: Happening) {
-  var tx = Tx.for_test()
   match happening {
     :join(name) => @join(parish_names[name])
     :invite(is_hard) => @invite(if is_hard { "hard" } else { "easy" })
     :fill_with_computers => for _ in 0..5 { @invite("easy") }
     :dismiss(name) => @dismiss(parish_names[name])
     :start => if @connected().first() is some(client) {
-      expect (@state.type_line(client, "start") is none)
+      expect (@server.type_line(client, "start") is none)
         == (not @is_playing and @residents.size >= 2)
       @is_playing = @residents.size >= 2
     }
     :leave(pick) => if not @connected().is_empty() {
       client = @connected()[Int(pick) % @connected().size]
-      @state.disconnect(edit tx, client)
+      @server.disconnect(client)
       for edit each in @residents {
         if each.nature == :person(client) { each.nature = :absent(Clock.monotonic()) }
       }
@@ -756,19 +693,20 @@ fn Parish.undergo(edit self, happening: Happening) {
     @residents.retain(each => is_anyone_here and each.nature is not :absent(_))
   }
 
-  for client in @connected() { _ = @state.take_outbox(client) }
+  for client in @connected() { _ = @server.heard_by(client) }
 }
 
 fn Parish.check(self) {
-  var state = copy @state
+  var server = copy @server
   now = Clock.monotonic()
-  expect state.towns.any((_, town) => not town.can_close(now + 10m)) == not @residents.is_empty()
+  expect server.state.towns.any((_, town) => not town.can_close(now + 10m))
+    == not @residents.is_empty()
   if not @is_playing and @connected().first() is some(client) {
     roll = @residents.map(each => {
       if each.nature is :computer(level) { "{each.name} ({level})" } else { each.name }
     })
 
-    expect state.say(client, "look").starts_with("In town: {roll.join(", ")}. ")
+    expect server.say(client, "look").starts_with("In town: {roll.join(", ")}. ")
   }
 }
 

@@ -1,9 +1,7 @@
 import sim
-import ./house { Bay, Job }
-import ./test_server { TestServer, key_in, no_seat }
+import ./house { Job }
+import ./test_server { TestServer, key_in, no_room, no_seat }
 import ./wire { final_scores, last_bill }
-
-const no_room = "! There's no room for another town. Try again later.\n"
 
 test "a full server closes games that everyone has left, and no others" {
   var server = TestServer(5m, max_towns: 1)
@@ -133,86 +131,6 @@ test "a turn ends on time with any number of hard players, whether or not anyone
   with Shared = shared_state.new(server.state, State.visit_tables) {
     _ = tasks.within(12s, keep_time)
     expect shared_state.read(Shared, state => state.towns.at("bath").deadline) >= deadline + 10s
-  }
-}
-
-// A game of three, in which each player keeps to their own seat.
-type Trio { server: TestServer, clients: List<ClientId>, keys: List<Text> }
-
-fn Trio.new() -> Trio {
-  var server = TestServer(5m)
-  clients = ["ann", "bob", "cat"].map(name => server.seat(name, "bath"))
-  keys = clients.map(client => key_in(server.heard_by(client)))
-  server.obey(clients[0], "start")
-  Trio { server, clients: copy clients[..], keys: copy keys[..] }
-}
-
-type Deed =
-  | look
-  | scores
-  | house(Who)
-  | bill(Who)
-  | pay
-  | forecast
-  | start
-  | levy
-  | order(Job)
-  | undo
-  | done
-  | leave
-  | rejoin
-  | pause
-
-// Returns the refusal, if there is one.
-fn Trio.perform(edit self, who: Who, deed: Deed) -> Text? {
-  names: List<Text> = ["ann", "bob", "cat"]
-  action: Action = match deed {
-    :look => :ask(:look)
-    :scores => :ask(:scores)
-    :house(owner) => :ask(:house(names[owner]))
-    :bill(owner) => :ask(:bill(names[owner]))
-    :pay => :ask(:pay)
-    :forecast => :ask(:forecast([1, 3, 7]))
-    :start => :start
-    :levy => :play(:levy([2, 4, 8]))
-    :order(job) => :play(:order([job]))
-    :undo => :play(:undo)
-    :done => :play(:done)
-    :leave | :rejoin => {
-      @server.disconnect(@clients[who])
-      @clients[who] = @server.connect()
-      if deed is :leave { return none }
-      return @server.run(@clients[who], :rejoin("bath", @keys[who]))
-    }
-    :pause => return none
-  }
-
-  @server.run(@clients[who], :in_town(action))
-}
-
-fn Trio.heard_by(edit self, who: Who) -> Text { @server.heard_by(@clients[who]) }
-
-test "bob and cat can't tell what ann has ordered, whatever anyone does" (
-  bay: Bay,
-  deeds: List<(Who, Deed)>,
-) {
-  var idle = Trio()
-  _ = idle.perform(0, :levy)
-  var busy = copy idle
-  expect busy.perform(0, :order(:brick(bay))) is none or busy.perform(0, :order(:open(bay))) is none
-
-  for (who, deed) in deeds {
-    if who == 2 and deed is :leave { continue }  // Cat stays, to hear when the year ends.
-    if deed is :pause { _ = tasks.sleep(135s) }
-    refusal = busy.perform(who, deed)
-    is_secret = who == 0 and deed is :order(_) | :undo
-    if not is_secret { expect idle.perform(who, deed) == refusal }
-    idle.server.tick("bath")
-    busy.server.tick("bath")
-
-    heard = (idle.heard_by(1), idle.heard_by(2))
-    if heard.1.contains("== The bills") { return }
-    expect (busy.heard_by(1), busy.heard_by(2)) == heard
   }
 }
 
@@ -434,115 +352,6 @@ test "a new town on a full server closes just the newest that has nobody connect
   expect server.state.towns.keys().sorted() == ["bath", "ely", "hull", "kew", "rye"]
   expect rejoins.map(line => server.say(server.connect(), line).starts_with("ann is back."))
     == [true, false, true]
-}
-
-// A server with room for four towns, and beside it a plain list of them, oldest first.
-type County { server: TestServer = TestServer(5m, max_towns: 4), towns: List<Listing> = [] }
-
-data Listing { name: Text, connected: List<ClientId> = [], keys: List<Text> = [] }
-
-type Place = Int where 0 <= it < 7
-
-type Traffic =
-  | join(Place)
-  | start(Place)
-  | finish(Place)
-  | one_leaves(Place)
-  | all_leave(Place)
-  | rejoin(Place)
-  | wait(Minutes)
-
-type Traffics = List<Traffic> where it.size <= 40
-
-fn County.join(edit self, town: Str) {
-  client = @server.connect()
-  welcome = @server.say(client, "join p{client} {town}")
-  if not @towns.any(listing => listing.name == town) {
-    if @towns.size == 4 {
-      newest = @towns.find_last_where(listing => listing.connected.is_empty()) else {
-        expect welcome == no_room
-        return
-      }
-
-      _ = @towns.remove(newest)
-    }
-
-    expect welcome.contains("In town: p{client}.")
-    @towns.push(Listing { name: town })
-  }
-
-  if not welcome.starts_with("! ")
-      and edit @towns.first_where(listing => listing.name == town) is some(listing) {
-    listing.connected.push(client)
-    listing.keys.push(key_in(welcome))
-  }
-}
-
-fn County.undergo(edit self, traffic: Traffic) {
-  place = match traffic {
-    :join(at) | :start(at) | :finish(at) | :one_leaves(at) | :all_leave(at) | :rejoin(at) => at
-    :wait(minutes) => {
-      _ = tasks.sleep(1m * minutes)
-      for listing in @towns { @server.tick(listing.name) }
-      @forget_closed()
-      return
-    }
-  }
-
-  town = "town{place}"
-  if traffic is :join(_) | :start(_) { @join(town) }
-  if traffic is :start(_) { @join(town) }
-  edit listing = @towns.first_where(each => each.name == town) else return
-  match traffic {
-    :start(_) => for client in listing.connected { _ = @server.type_line(client, "start") }
-    :finish(_) => for _ in 0..8 {
-      for line in ["levy 1 3 7", "done"] {
-        for client in listing.connected { _ = @server.say(client, line) }
-      }
-    }
-    :one_leaves(_) | :all_leave(_) => {
-      while listing.connected.pop() is some(client) {
-        @server.disconnect(client)
-        if traffic is :one_leaves(_) { break }
-      }
-
-      @forget_closed()
-    }
-    :rejoin(_) => if listing.connected.is_empty() {
-      // Someone who is only shown a result isn't connected to the town.
-      client = @server.connect()
-      reply = @server.say(client, "rejoin {town} {listing.keys[listing.keys.size - 1]}")
-      if reply.contains(" is back.") { listing.connected.push(client) }
-    }
-    :join(_) | :wait(_) => {}
-  }
-}
-
-// When an empty town closes by itself is tested above.
-fn County.forget_closed(edit self) {
-  open = @server.state.towns.keys()
-  @towns.retain(listing => open.has(listing.name) or not listing.connected.is_empty())
-}
-
-test "a new town displaces just the one that a plain list says, whoever comes and goes" (
-  traffics: Traffics,
-) {
-  var county = County {}
-  opening: List<Traffic> = [
-    :start(0),
-    :start(1),
-    :start(2),
-    :start(3),
-    :finish(1),
-    :all_leave(1),
-    :all_leave(0),
-  ]
-  closing: List<Traffic> = List.filled_by(7, place => Traffic.join(6 - place))
-  for traffic in opening + traffics + closing {
-    county.undergo(traffic)
-    expect county.server.state.towns.keys().sorted()
-      == county.towns.map(listing => copy listing.name).sorted()
-  }
 }
 
 test "computer players don't keep a full server from displacing their town" {

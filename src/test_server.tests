@@ -9,6 +9,8 @@ import ./town { ClientId, NoSuchSeat }
 // Stands for the refusal of a wrong key, which `talk` puts into words.
 pub const no_seat = "no seat"
 
+pub const no_room = "! There's no room for another town. Try again later.\n"
+
 pub fn key_in(welcome: Str) -> Text { welcome.cut('\n').0.last_bytes(32) }
 
 pub data TestServer { state: State }

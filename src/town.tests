@@ -9,7 +9,7 @@ type Who = Int where 0 <= it < 3
 type Seconds = Int where 1 <= it <= 11
 type Years = Int where 0 <= it <= 5
 
-type Step =
+type LateDoneStep =
   | done(Who)
   | ask_and_undo(Who)
   | levy
@@ -21,14 +21,14 @@ type Step =
   | wait_a_turn
 
 // A town, and beside it what can be told from its announcements about whose `done` would be late.
-type Witness {
+type LateDoneModel {
   town: Town,
   keys: List<Text> = [],
   is_remodeling: Bool = false,
   cut_short: Map<Text, MonotonicTime> = Map(),
 }
 
-fn Witness.listen(edit self) {
+fn LateDoneModel.listen(edit self) {
   for message in @town.take_mail() {
     if message.to != cat { continue }
     if message.text.contains("== The bills") { @is_remodeling = false }
@@ -41,10 +41,12 @@ fn Witness.listen(edit self) {
   }
 }
 
-fn Witness.is_here(self, who: Who) -> Bool { @town.seats.any(seat => seat.presence == :here(who)) }
+fn LateDoneModel.is_here(self, who: Who) -> Bool {
+  @town.seats.any(seat => seat.presence == :here(who))
+}
 
 // Returns the reason, if it's refused.
-fn Witness.act(edit self, who: Who, action: Action) -> Text? {
+fn LateDoneModel.act(edit self, who: Who, action: Action) -> Text? {
   if not @is_here(who) { return none }
   attempt(edit @town, draft => draft.act(who, action)) catch refusal { return refusal.reason }
   none
@@ -56,7 +58,7 @@ fn standing(game: Game?) -> List<Text> {
   List.filled_by(playing.players.size, seat => briefing.situation(playing, seat))
 }
 
-fn Witness.say_done(edit self, who: Who) {
+fn LateDoneModel.say_done(edit self, who: Who) {
   if not @is_here(who) { return }
   before = copy @town
   refusal = @act(who, :play(:done))
@@ -76,12 +78,12 @@ fn Witness.say_done(edit self, who: Who) {
   }
 }
 
-fn Witness.wait(edit self, time: Duration) {
+fn LateDoneModel.wait(edit self, time: Duration) {
   _ = tasks.sleep(time)
   @town.tick(Clock.monotonic())
 }
 
-fn Witness.take_step(edit self, step: Step) {
+fn LateDoneModel.take_step(edit self, step: LateDoneStep) {
   match step {
     :done(who) => @say_done(who)
     :ask_and_undo(who) => {
@@ -103,23 +105,23 @@ fn Witness.take_step(edit self, step: Step) {
 test "a `done` counts unless it's the first within ten seconds of being cut short" (
   has_short_turns: Bool,
   years_played: Years,
-  steps: List<Step>,
+  steps: List<LateDoneStep>,
 ) {
-  var witness = Witness { town: Town("bath", 0, if has_short_turns { 4s } else { 5m }) }
-  for who, name in names { witness.town.join(who, name) }
-  witness.keys = witness.town.seats.filter_map(seat => seat.key)
-  witness.take_step(:start)
+  var model = LateDoneModel { town: Town("bath", 0, if has_short_turns { 4s } else { 5m }) }
+  for who, name in names { model.town.join(who, name) }
+  model.keys = model.town.seats.filter_map(seat => seat.key)
+  model.take_step(:start)
   for _ in 0..years_played {
-    for step in [Step.levy, :done(0), :done(1), :done(2)] { witness.take_step(step) }
+    for step in [LateDoneStep.levy, :done(0), :done(1), :done(2)] { model.take_step(step) }
   }
 
-  opening: List<Step> = [:levy, :done(1), :wait_a_turn]
+  opening: List<LateDoneStep> = [:levy, :done(1), :wait_a_turn]
   for step in opening + steps {
-    witness.take_step(step)
+    model.take_step(step)
 
     // What if any one of them said it now, twice?
     for who in 0..3 {
-      var trial = copy witness
+      var trial = copy model
       for _ in 0..2 { trial.take_step(:done(who)) }
     }
   }

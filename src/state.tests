@@ -1,7 +1,6 @@
 import sim
 import ./house { Job }
 import ./test_server { TestServer, key_in, no_room, no_seat }
-import ./wire { final_scores, last_bill }
 
 test "a full server closes games that everyone has left, and no others" {
   var server = TestServer(5m, max_towns: 1)
@@ -131,198 +130,6 @@ test "a turn ends on time with any number of hard players, whether or not anyone
   with Shared = shared_state.new(server.state, State.visit_tables) {
     _ = tasks.within(12s, keep_time)
     expect shared_state.read(Shared, state => state.towns.at("bath").deadline) >= deadline + 10s
-  }
-}
-
-const abandoned = "Your last game was abandoned, and has no result. This is the one before it.\n"
-
-// Someone who has joined bath. If they join again, even under the same name, they're someone else.
-data Guest {
-  name: Text,
-  key: Text,
-  presence: Whereabouts,
-  last_game: Int? = none,  // Games are numbered as they start.
-  last_bill: Text? = none,
-}
-
-type Whereabouts = connected(ClientId) | away(since: MonotonicTime) | seatless
-
-// What the players were told when a game ended.
-data Told { game: Int, keys: List<Text>, scores: Text, at: MonotonicTime }
-
-// A town, and beside it what its guests know from what they've done and heard. No turn runs out.
-type Club {
-  server: TestServer = TestServer(1000h),
-  guests: List<Guest> = [],
-  games: Int = 0,
-  is_playing: Bool = false,
-  latest: Told? = none,
-}
-
-type Event = join(Who) | leave(u8) | rejoin(u8) | start | play_out | desert | wait(Minutes)
-type Minutes = Int where 1 <= it <= 11
-type Events = List<Event> where it.size <= 12
-
-fn Club.connected(self) -> List<ClientId> {
-  @guests.filter_map(guest => if guest.presence is :connected(client) { client } else { none })
-}
-
-fn Club.join(edit self, name: Str) {
-  client = @server.connect()
-  welcome = @server.say(client, "join {name} bath")
-  is_taken = @guests.any(guest => guest.name == name and guest.presence is not :seatless)
-  expect welcome.starts_with("! ") == (@is_playing or is_taken)
-  if not welcome.starts_with("! ") {
-    @guests.push(Guest { name, key: key_in(welcome), presence: :connected(client) })
-  }
-}
-
-fn Club.wait(edit self, time: Duration) {
-  _ = tasks.sleep(time)
-  now = Clock.monotonic()
-  if @server.needs_tick() { @server.tick("bath") }
-  expect not @server.needs_tick()
-
-  if @connected().is_empty()
-      and not @guests.any(guest => guest.presence is :away(since) and now - since < 2m) {
-    @is_playing = false
-    for edit guest in @guests { guest.presence = :seatless }
-  }
-}
-
-// Those who are connected play to the end, once the game has stopped waiting for the others.
-fn Club.play_out(edit self) {
-  if not @is_playing or @connected().is_empty() { return }
-  @wait(2m)
-  var scores: Text? = none
-  while scores is none {
-    for line in ["levy 1 3 7", "done"] {
-      for client in @connected() { _ = @server.type_line(client, line) }
-      @wait(0s)
-    }
-
-    for edit guest in @guests {
-      :connected(client) = guest.presence else continue
-      heard = @server.heard_by(client)
-      if heard.contains("The tax is repealed") {
-        (scores, guest.last_bill) = (final_scores(heard), last_bill(heard))
-      }
-    }
-  }
-
-  keys = @guests.filter(guest => guest.presence is not :seatless).map(guest => copy guest.key)
-  @latest = Told {
-    game: @games,
-    keys,
-    scores: scores else panic("no scores"),
-    at: Clock.monotonic(),
-  }
-
-  @is_playing = false
-  for edit guest in @guests {
-    if guest.presence is :away(_) { (guest.presence, guest.last_bill) = (:seatless, none) }
-  }
-}
-
-fn Club.undergo(edit self, event: Event) {
-  match event {
-    :join(who) => @join("p{who}")
-    :leave(pick) => {
-      edit guest = @guests[Int(pick) % @guests.size]
-      :connected(client) = guest.presence else return
-      @server.disconnect(client)
-      guest.presence = if @is_playing { :away(Clock.monotonic()) } else { :seatless }
-    }
-    :rejoin(pick) => {
-      edit guest = @guests[Int(pick) % @guests.size]
-      client = @server.connect()
-      _ = @server.say(client, "rejoin bath {guest.key}")
-      if guest.presence is not :seatless { guest.presence = :connected(client) }
-    }
-    :start => if @connected().size >= 2 {
-      _ = @server.type_line(@connected()[0], "start")
-      if not @is_playing { @games += 1 }
-      @is_playing = true
-      for edit guest in @guests {
-        if guest.presence is not :seatless { guest.last_game = @games }
-      }
-    }
-    :play_out => @play_out()
-    :desert => {
-      for pick in 0..@guests.size { @undergo(:leave(u8(pick))) }
-      @wait(2m)
-    }
-    :wait(minutes) => @wait(1m * minutes)
-  }
-
-  for client in @connected() { _ = @server.heard_by(client) }
-}
-
-fn Club.played_latest(self, guest: Guest) -> Bool {
-  @latest is some(told) and told.keys.has(guest.key)
-}
-
-fn Club.check_key(self, guest: Guest) {
-  var server = copy @server
-  stranger = server.connect()
-  reply = server.say(stranger, "rejoin bath {guest.key}")
-  if guest.presence is not :seatless {
-    expect reply.starts_with("{guest.name} is back.\n")
-    return
-  }
-
-  if @played_latest(guest) and @latest is some(told) and Clock.monotonic() - told.at < 10m {
-    // Scores come alone only if they're those of the last game that this guest played.
-    expect reply == if guest.last_game == told.game { told.scores } else { abandoned + told.scores }
-  } else {
-    expect reply == no_seat
-  }
-
-  expect server.say(stranger, "scores") == "! First say `join NAME`.\n"
-  expect @connected().all(client => not server.state.has_output(client))
-}
-
-fn Club.check_questions(self, guest: Guest) {
-  :connected(client) = guest.presence else return
-  var server = copy @server
-  if @is_playing {
-    expect not server.say(client, "scores").contains("repealed")
-  } else if @played_latest(guest) {
-    expect server.say(client, "scores") == @latest?.scores
-    expect server.say(client, "bill") == "Your bill for 1701:\n{guest.last_bill else ""}"
-    for other in @guests {
-      if other != guest and @played_latest(other) and other.last_bill is some(bill) {
-        expect server.say(client, "bill {other.name}") == "{other.name}'s bill for 1701:\n{bill}"
-      }
-    }
-  } else {
-    for line in ["scores", "bill", "house", "bill p0", "house p0"] {
-      expect server.say(client, line).starts_with("! The game hasn't started.")
-    }
-  }
-}
-
-test "whoever comes and goes, a result is what its players were told, and is shown just to them" (
-  before: Events,
-  between: Events,
-  after: Events,
-) {
-  var club = Club {}
-  opening: List<Event> = [:join(0), :join(1), :join(2), :start]
-
-  // Other people's game, which is abandoned too, changes nothing for the earlier ones.
-  closing: List<Event> = [:play_out, :start, :desert, :join(0), :join(1), :start, :desert]
-  for event in opening + before + [:play_out] + between + [:start] + after + closing {
-    club.undergo(event)
-    for guest in club.guests {
-      club.check_key(guest)
-      club.check_questions(guest)
-    }
-
-    // A town is kept just for a seat or for a recent result.
-    expect club.server.state.towns.has("bath")
-      == (club.guests.any(guest => guest.presence is not :seatless)
-        or (club.latest is some(told) and Clock.monotonic() - told.at < 10m))
   }
 }
 

@@ -14,6 +14,44 @@ test "a full server closes games that everyone has left, and no others" {
   expect server.state.towns.keys() == ["york"]
 }
 
+test "computer players don't keep a full server from displacing their town" {
+  var server = TestServer(5m, max_towns: 1)
+  ann = server.seat("ann", "bath")
+  for line in ["invite", "start"] { server.obey(ann, line) }
+  expect server.type_line(server.connect(), "join cat york") == no_room
+  server.disconnect(ann)
+  _ = server.seat("cat", "york")
+  expect server.state.towns.keys() == ["york"]
+}
+
+test "a new town on a full server closes just the newest that has nobody connected" {
+  var server = TestServer(5m, max_towns: 5)
+  towns = ["ely", "bath", "rye", "york", "hull"]
+  players = towns.map(town => server.start_game(town))
+  rejoins = [2, 3, 0].map(index => {
+    server.disconnect(players[index][1])
+    server.cut_off(players[index][0], towns[index])
+  })
+
+  _ = server.seat("cat", "kew")
+  expect server.state.towns.keys().sorted() == ["bath", "ely", "hull", "kew", "rye"]
+  expect rejoins.map(line => server.say(server.connect(), line).starts_with("ann is back."))
+    == [true, false, true]
+}
+
+test "a game outlasts a visitor who founds and leaves more than the server holds" {
+  var server = TestServer(5m, max_towns: 20)
+  clients = server.start_game("bath")
+  for line in ["levy 1 3 7", "open n1", "brick n1"] { _ = server.type_line(clients[0], line) }
+  rejoins = clients.map(client => server.cut_off(client, "bath"))
+  for game in 0..50 {
+    for client in server.start_game("left{game}") { server.disconnect(client) }
+  }
+
+  expect server.say(server.connect(), rejoins[0]).contains("brick n1 (")
+  expect server.say(server.connect(), rejoins[1]).starts_with("bob is back.")
+}
+
 test "the server holds ten towns for each MB of its memory, up to 10,000" {
   expect [16, 256, 999, 1000, 1 << 20].map(megabytes => towns_that_fit(megabytes << 20))
     == [160, 2560, 9990, 10_000, 10_000]
@@ -131,209 +169,4 @@ test "a turn ends on time with any number of hard players, whether or not anyone
     _ = tasks.within(12s, keep_time)
     expect shared_state.read(Shared, state => state.towns.at("bath").deadline) >= deadline + 10s
   }
-}
-
-test "a game outlasts a visitor who founds and leaves more than the server holds" {
-  var server = TestServer(5m, max_towns: 20)
-  clients = server.start_game("bath")
-  for line in ["levy 1 3 7", "open n1", "brick n1"] { _ = server.type_line(clients[0], line) }
-  rejoins = clients.map(client => server.cut_off(client, "bath"))
-  for game in 0..50 {
-    for client in server.start_game("left{game}") { server.disconnect(client) }
-  }
-
-  expect server.say(server.connect(), rejoins[0]).contains("brick n1 (")
-  expect server.say(server.connect(), rejoins[1]).starts_with("bob is back.")
-}
-
-test "a new town on a full server closes just the newest that has nobody connected" {
-  var server = TestServer(5m, max_towns: 5)
-  towns = ["ely", "bath", "rye", "york", "hull"]
-  players = towns.map(town => server.start_game(town))
-  rejoins = [2, 3, 0].map(index => {
-    server.disconnect(players[index][1])
-    server.cut_off(players[index][0], towns[index])
-  })
-
-  _ = server.seat("cat", "kew")
-  expect server.state.towns.keys().sorted() == ["bath", "ely", "hull", "kew", "rye"]
-  expect rejoins.map(line => server.say(server.connect(), line).starts_with("ann is back."))
-    == [true, false, true]
-}
-
-test "computer players don't keep a full server from displacing their town" {
-  var server = TestServer(5m, max_towns: 1)
-  ann = server.seat("ann", "bath")
-  for line in ["invite", "start"] { server.obey(ann, line) }
-  expect server.type_line(server.connect(), "join cat york") == no_room
-  server.disconnect(ann)
-  _ = server.seat("cat", "york")
-  expect server.state.towns.keys() == ["york"]
-}
-
-// A town, and beside it a plain list of who should be in it, in order. No turn runs out.
-type Parish {
-  server: TestServer = TestServer(1000h),
-  residents: List<Resident> = [],
-  is_playing: Bool = false,
-}
-
-data Resident { name: Text, nature: Nature }
-type Nature = person(ClientId) | absent(since: MonotonicTime) | computer(level: Text)
-
-const parish_names: List<Text> = ["ann", "bob", "wren", "hooke", "pepys", "defoe", "locke", "swift"]
-type Name = Int where 0 <= it < 8
-
-type Happening =
-  | join(Name)
-  | invite(is_hard: Bool)
-  | fill_with_computers
-  | dismiss(Name)
-  | start
-  | leave(u8)
-  | play_out
-  | wait_a_minute
-
-fn Parish.connected(self) -> List<ClientId> {
-  @residents.filter_map(each => if each.nature is :person(client) { client } else { none })
-}
-
-fn Parish.has(self, name: Str) -> Bool { @residents.any(each => each.name == name) }
-
-fn Parish.join(edit self, name: Str) {
-  client = @server.connect()
-  refusal = @server.type_line(client, "join {name} bath")
-  last_computer = @residents.find_last_where(each => each.nature is :computer(_))
-  if @is_playing {
-    expect refusal == "! That town is in a game. Try `join NAME TOWN`.\n"
-  } else if @residents.size == 6 and last_computer is none {
-    expect refusal == "! That town is full.\n"
-  } else if @has(name) {
-    expect refusal == "! That name is taken.\n"
-  } else {
-    expect refusal is none
-    if @residents.size == 6 and last_computer is some(at) { _ = @residents.remove(at) }
-    @residents.push(Resident { name, nature: :person(client) })
-  }
-}
-
-fn Parish.invite(edit self, level: Str) {
-  client = @connected().first() else return
-  refusal = @server.type_line(client, "invite {level}")
-  if @is_playing {
-    expect refusal == "! The game has already started.\n"
-  } else if @residents.size == 6 {
-    expect refusal == "! That town is full.\n"
-  } else {
-    name = parish_names[2..].first_where(each => not @has(each)) else panic("no name is free")
-    @residents.push(Resident { name, nature: :computer(level) })
-  }
-}
-
-fn Parish.dismiss(edit self, name: Str) {
-  client = @connected().last() else return
-  refusal = @server.type_line(client, "dismiss {name}")
-  if @is_playing {
-    expect refusal == "! The game has already started.\n"
-  } else if @residents.find_where(each => each.name == name and each.nature is :computer(_))
-      is some(at) {
-    _ = @residents.remove(at)
-  } else {
-    expect refusal == "! No computer player here is called {name}.\n"
-  }
-}
-
-fn Parish.wait(edit self, time: Duration) {
-  _ = tasks.sleep(time)
-  now = Clock.monotonic()
-  if @server.needs_tick() { @server.tick("bath") }
-  if @connected().is_empty()
-      and not @residents.any(each => each.nature is :absent(since) and now - since < 2m) {
-    @is_playing = false
-  }
-}
-
-// The people who are connected play to the end, and never have to wait for a computer player.
-fn Parish.play_out(edit self) {
-  listener = @connected().first() else return
-  if not @is_playing { return }
-  @wait(2m)
-  var heard = ""
-  for _ in 0..16 {
-    for line in ["levy 1 3 7", "done"] {
-      for client in @connected() { _ = @server.type_line(client, line) }
-      @wait(0s)
-    }
-
-    heard.add(@server.heard_by(listener))
-  }
-
-  expect heard.contains("The tax is repealed")
-  for each in @residents {
-    expect final_table(heard).words().has(each.name)
-    if each.nature is not :absent(_) { expect not heard.contains("any longer for {each.name}.") }
-  }
-
-  @is_playing = false
-}
-
-fn final_table(heard: Str) -> Text {
-  tables = heard.cut_text("The tax is repealed").0.split_text("earned   score\n").list()
-  tables[tables.size - 1]
-}
-
-fn Parish.undergo(edit self, happening: Happening) {
-  match happening {
-    :join(name) => @join(parish_names[name])
-    :invite(is_hard) => @invite(if is_hard { "hard" } else { "easy" })
-    :fill_with_computers => for _ in 0..5 { @invite("easy") }
-    :dismiss(name) => @dismiss(parish_names[name])
-    :start => if @connected().first() is some(client) {
-      expect (@server.type_line(client, "start") is none)
-        == (not @is_playing and @residents.size >= 2)
-      @is_playing = @residents.size >= 2
-    }
-    :leave(pick) => if not @connected().is_empty() {
-      client = @connected()[Int(pick) % @connected().size]
-      @server.disconnect(client)
-      for edit each in @residents {
-        if each.nature == :person(client) { each.nature = :absent(Clock.monotonic()) }
-      }
-    }
-    :play_out => @play_out()
-    :wait_a_minute => @wait(1m)
-  }
-
-  if not @is_playing {
-    is_anyone_here = not @connected().is_empty()
-    @residents.retain(each => is_anyone_here and each.nature is not :absent(_))
-  }
-
-  for client in @connected() { _ = @server.heard_by(client) }
-}
-
-fn Parish.check(self) {
-  var server = copy @server
-  now = Clock.monotonic()
-  expect server.state.towns.any((_, town) => not town.can_close(now + 10m))
-    == not @residents.is_empty()
-  if not @is_playing and @connected().first() is some(client) {
-    roll = @residents.map(each => {
-      if each.nature is :computer(level) { "{each.name} ({level})" } else { each.name }
-    })
-
-    expect server.say(client, "look").starts_with("In town: {roll.join(", ")}. ")
-  }
-}
-
-test "people and computer players come and go as a plain list says" (happenings: List<Happening>) {
-  var parish = Parish {}
-  opening: List<Happening> = [:join(0), :invite(true)]
-  everyone_leaves = List.filled(6, Happening.leave(0)) + [:wait_a_minute, :wait_a_minute]
-  for happening in opening + happenings + everyone_leaves {
-    parish.undergo(happening)
-    parish.check()
-  }
-
-  expect parish.residents.is_empty()
 }

@@ -3,7 +3,7 @@ import clock { FakeRandom }
 import tasks
 import server/scenarios { checkpoint, close, send_sigterm, wait, write_bytes }
 import ./audit { audit_game }
-import ./wire { final_scores, last_bill, receive, send, start_game }
+import ./wire { final_scores, own_bill, receive, rejoin_line, send, start_game }
 
 fn with_server(scenario: fn()) {
   scenarios.run(main, settings: ["--listen", "127.0.0.1:8090"], scenario)
@@ -140,11 +140,6 @@ test "nobody hears of another player's remodeling, however they ask" with scenar
   })
 }
 
-// Returns the line that takes a seat back, from what `join` said.
-fn rejoin_line(welcome: Str) -> Text {
-  (welcome.cut_text("come back with: ").1 else panic("no key")).cut('\n').0
-}
-
 // Runs a server with the same houses and cards each time. In the second year, ann types `secrets`,
 // and then all that can happen before a year ends does. Returns what everyone but her was sent.
 fn overheard(secrets: [Str]) -> List<Text> {
@@ -152,10 +147,8 @@ fn overheard(secrets: [Str]) -> List<Text> {
   with Random = FakeRandom {} {
     with_server(() => {
       others = ["bob", "cat", "dan", "neighbor", "stranger"]
-      (ann_key, bob_key) =
-        (rejoin_line(send("ann", "join ann")), rejoin_line(send("bob", "join bob")))
       _ = send("neighbor", "join eve bath")
-      start_game(["cat", "dan"])
+      rejoins = start_game(["ann", "bob", "cat", "dan"])
       _ = send("ann", "levy 1 3 7\nbrick n1\nopen n1")
       for name in ["ann", "bob", "cat", "dan"] { _ = send(name, "done") }
       expect send("bob", "levy 1 3 7").contains("year 2 of 8: bob's tax")
@@ -170,9 +163,10 @@ fn overheard(secrets: [Str]) -> List<Text> {
       heard.push(send("bob", "brick n1\nopen n1\nmerge n1 n2\nundo\nundo\nundo"))
       heard.push(send("cat", "done"))
       close("ann")
-      expect send("ann2", ann_key).contains("(0 of 5 jobs)") == secrets.all(line => line == "help")
+      expect send("ann2", rejoins[0]).contains("(0 of 5 jobs)")
+        == secrets.all(line => line == "help")
       close("bob")
-      heard.push(send("bob", bob_key))
+      heard.push(send("bob", rejoins[1]))
       expect send("ann2", "done").contains("ann is done.")
       heard.push(send("stranger", "join ann"))
       wait(270s)
@@ -263,18 +257,9 @@ test "a town that everyone has left is closed" with scenarios {
   })
 }
 
-// Starts a game between ann and bob, and returns the line that takes ann's seat back.
-fn start_game_with_key() -> Text {
-  welcome = send("ann", "join ann")
-  _ = send("bob", "join bob")
-  _ = send("bob", "start")
-  _ = receive("ann")
-  rejoin_line(welcome)
-}
-
 test "a player who is cut off comes back to the same draft" with scenarios {
   with_server(() => {
-    rejoin = start_game_with_key()
+    rejoin = start_game(["ann", "bob"])[0]
     _ = send("ann", "levy 1 3 7\nbrick n1\nopen n1")
     bill = send("ann", "bill")
     close("ann")
@@ -292,7 +277,7 @@ type Ploy = rejoin | leave_and_rejoin | ask | order_and_undo | talk_nonsense
 
 test "a turn ends on time, whatever the player who holds it up does" with scenarios {
   with_server(() => {
-    rejoin = start_game_with_key()
+    rejoin = start_game(["ann", "bob"])[0]
     ploy = each(Ploy.all)
     var ann = "ann"
     for next_turn in ["ann's tax ==", "you are the assessor =="] {
@@ -361,7 +346,7 @@ test "a key is long, new each time, and told only to its owner" with scenarios {
 
 test "a wrong key takes no seat, and closes the connection" with scenarios {
   with_server(() => {
-    rejoin = start_game_with_key()
+    rejoin = start_game(["ann", "bob"])[0]
     guess = each("rejoin london ann", rejoin.replace("london", "bath"), rejoin[..rejoin.size - 1])
     reply = write_bytes("eve", "{guess}\n", 1s)
     expect reply.bytes().ends_with("! No seat has that key. Goodbye.\n") and reply.is_closed()
@@ -372,7 +357,7 @@ test "a wrong key takes no seat, and closes the connection" with scenarios {
 
 test "when several connections claim a seat at once, just one keeps it" with scenarios {
   with_server(() => {
-    rejoin = start_game_with_key()
+    rejoin = start_game(["ann", "bob"])[0]
     heard = simulate(only: [], () => tasks.map_index(3, i => send("ann{i}", rejoin)))
     expect heard.count(text => text.ends_with("somewhere else. Goodbye.\n")) == 2
     expect receive("ann") == "You've rejoined from somewhere else. Goodbye.\n"
@@ -385,13 +370,6 @@ test "a stranger can read the commands and the rules" with scenarios {
     expect send("ann", "help").ends_with("rules, help, quit\n")
     expect send("ann", "rules").contains("1 to brick up a bay, 3 to open one, and 2 to")
   })
-}
-
-// Starts a game in bath, and returns the line that takes each player's seat back.
-fn start_in_bath(names: [Str]) -> List<Text> {
-  rejoins = names.map(name => rejoin_line(send(name, "join {name} bath")))
-  _ = send(names[0], "start")
-  rejoins
 }
 
 // Plays a game of two or three until everyone is remodeling in its last year.
@@ -409,21 +387,21 @@ const not_started = "! The game hasn't started. Anyone can say `start`.\n"
 
 test "after a game, its players can look back at it, and a newcomer can't" with scenarios {
   with_server(() => {
-    _ = start_in_bath(["ann", "bob"])
+    start_game(["ann", "bob"], "bath")
     play_to_last_turn(["ann", "bob"])
     _ = send("bob", "brick n1\nopen n1")
     bobs_house = send("bob", "house").replace("Your house", "bob's house")
     _ = send("bob", "done")
     (ann_heard, bob_heard) = (send("ann", "done"), receive("bob"))
 
-    expect send("ann", "scores") == final_scores(ann_heard)
-    expect send("ann", "bill") == "Your bill for 1701:\n{last_bill(ann_heard)}"
+    expect send("ann", "scores") == final_scores(ann_heard, 1701)
+    expect send("ann", "bill") == "Your bill for 1701:\n{own_bill(ann_heard, 1701)}"
     expect send("ann", "house").starts_with("Your house, with 60 daylight:")
     expect send("ann", each("done", "try 1 3 7")) == not_started
     for (who, line) in [("bob", ""), ("bob", "quit"), ("new", "join bob bath")] {
       expect not send(who, line).contains("! ")
       _ = receive("ann")
-      expect send("ann", "bill bob") == "bob's bill for 1701:\n{last_bill(bob_heard)}"
+      expect send("ann", "bill bob") == "bob's bill for 1701:\n{own_bill(bob_heard, 1701)}"
       expect send("ann", "house bob") == bobs_house
     }
 
@@ -433,7 +411,7 @@ test "after a game, its players can look back at it, and a newcomer can't" with 
 
 test "a player who misses the end has ten minutes to learn who won" with scenarios {
   with_server(() => {
-    rejoins = start_in_bath(["ann", "bob"])
+    rejoins = start_game(["ann", "bob"], "bath")
     play_to_last_turn(["ann", "bob"])
     _ = send("bob", "done")
     close("bob")
@@ -442,7 +420,7 @@ test "a player who misses the end has ten minutes to learn who won" with scenari
 
     wait(9m)
     _ = receive("bob")
-    expect send("bob", rejoins[1]) == final_scores(heard)
+    expect send("bob", rejoins[1]) == final_scores(heard, 1701)
     expect send("bob", "look") == "! First say `join NAME`.\n"
     if each(false, true) {
       expect send("bob", "join bob bath").contains("In town: bob.")
@@ -456,7 +434,7 @@ test "a player who misses the end has ten minutes to learn who won" with scenari
 
 test "someone who is shown a result is still a stranger, and is dropped if silent" with scenarios {
   with_server(() => {
-    rejoins = start_in_bath(["ann", "bob"])
+    rejoins = start_game(["ann", "bob"], "bath")
     play_to_last_turn(["ann", "bob"])
     for name in ["ann", "bob"] { _ = send(name, "done") }
     close("bob")
@@ -471,7 +449,7 @@ test "someone who is shown a result is still a stranger, and is dropped if silen
 test "a game that everyone leaves has a result only if it had reached its last year"
     with scenarios {
   with_server(() => {
-    rejoins = start_in_bath(["ann", "bob"])
+    rejoins = start_game(["ann", "bob"], "bath")
     is_last_year = each(false, true)
     if is_last_year { play_to_last_turn(["ann", "bob"]) }
     for name in ["ann", "bob"] { close(name) }
@@ -491,7 +469,7 @@ test "short turns give a deserted game a result if they reach its last year in t
   (seconds, has_result) = each((10, true), (13, false))
   settings: List<Text> = ["--listen", "127.0.0.1:8090", "--turn-seconds", "{seconds}"]
   scenarios.run(main, settings: settings, () => {
-    rejoins = start_in_bath(["ann", "bob"])
+    rejoins = start_game(["ann", "bob"], "bath")
     for name in ["ann", "bob"] { close(name) }
     for _ in 0..125 { wait(1s) }
     reply = send("bob", rejoins[1])
@@ -502,7 +480,7 @@ test "short turns give a deserted game a result if they reach its last year in t
 test "a key gives its own game's result while the next is played, and nobody is told"
     with scenarios {
   with_server(() => {
-    rejoins = start_in_bath(["ann", "bob", "cat"])
+    rejoins = start_game(["ann", "bob", "cat"], "bath")
     play_to_last_turn(["ann", "bob", "cat"])
     for name in ["bob", "cat"] { _ = send(name, "done") }
     close("bob")
@@ -510,14 +488,14 @@ test "a key gives its own game's result while the next is played, and nobody is 
     _ = send("ann", "start")
     for name in ["bob", "cat"] { _ = receive(name) }
 
-    expect send("bob", rejoins[1]) == final_scores(heard)
+    expect send("bob", rejoins[1]) == final_scores(heard, 1701)
     expect receive("ann") == "" and receive("cat") == ""
     expect send("ann", "scores").words().list()[4..].join(" ") == "ann 0 0 0 0 cat 0 0 0 0"
     expect send("eve", "rejoin bath {"0".repeat(32)}").ends_with(no_seat)
 
     for name in ["ann", "cat"] { close(name) }
     wait(3m)
-    expect send("bob", rejoins[1]) == final_scores(heard)
+    expect send("bob", rejoins[1]) == final_scores(heard, 1701)
   })
 }
 
@@ -653,7 +631,7 @@ test "one person plays a whole game against a computer player, which stays in th
     expect heard.ends_with("In town: ann, wren (hard). Say `start` to play.\n")
     questions = "scores\nbill wren\nhouse wren"
     answers = send("ann", questions)
-    expect answers.starts_with("{final_scores(heard)}wren's bill for 1701:\n")
+    expect answers.starts_with("{final_scores(heard, 1701)}wren's bill for 1701:\n")
     expect answers.contains("wren's house, with")
     expect send("ann", "dismiss wren").starts_with("wren leaves.")
     expect send("ann", questions) == answers
@@ -749,7 +727,7 @@ fn start_second_game() -> (List<Text>, Text) {
 
   _ = send("bob", "quit")
   expect send("ann", "start").contains("== 1696, year 1 of 6")
-  (copy rejoins[..], final_scores(heard))
+  (copy rejoins[..], final_scores(heard, 1701))
 }
 
 test "a key whose last game was abandoned says so, before the earlier game's result"
@@ -923,7 +901,7 @@ test "`pay` is in the help, and needs a town and a game that's going on" with sc
     expect send("ann", "pay") == "! First say `join NAME`.\n"
     _ = send("ann", "join ann")
     expect send("ann", "pay") == not_started
-    start_game(["bob"])
+    _ = send("bob", "join bob\nstart")
     play_to_last_turn(["ann", "bob"])
     for name in ["ann", "bob"] { move(name, "done") }
     expect send("ann", "pay") == not_started

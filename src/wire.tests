@@ -8,24 +8,31 @@ pub fn send(connection: Str, line: Str) -> Text {
 
 pub fn receive(connection: Str) -> Text { write_bytes(connection, "", 200ms).bytes().utf8_lossy() }
 
-// Seats the players in this order, starts a game, and reads all that they've been sent.
-pub fn start_game(names: [Str]) {
-  for name in names { _ = send(name, "join {name}") }
-  _ = send(names[0], "start")
-  for name in names { _ = receive(name) }
+// Returns the line that takes a seat back, from what `join` said.
+pub fn rejoin_line(welcome: Str) -> Text {
+  (welcome.cut_text("come back with: ").1 else panic("no key")).cut('\n').0
 }
 
-// Returns the last table of scores and the winner, from what a player heard as a game ended.
-pub fn final_scores(heard: Str) -> Text {
-  last_year = after(heard, "== The bills for 1701 ==\n")
-  rows = after(after(last_year, "As assessor"), "\n\n")
+// Founds a town with just these players, in this order, starts a game, and reads all that they've
+// been sent. Returns the line that takes each one's seat back.
+pub fn start_game(names: [Str], town: Str = "london") -> ignorable List<Text> {
+  rejoins = names.map(name => rejoin_line(send(name, "join {name} {town}")))
+  expect send(names[0], "start").contains("== 1696, year 1 of ")
+  for name in names { _ = receive(name) }
+  rejoins
+}
+
+// Returns the last table of scores and the winner, from what a player heard as a game ended. A game
+// of two, three or six ends in 1701, one of four in 1703, and one of five in 1700.
+pub fn final_scores(heard: Str, last_year: Int) -> Text {
+  rows = after(after(bills_for(heard, last_year), "As assessor"), "\n\n")
   "{rows.cut_text("!\n").0}!\n"
 }
 
-// Returns the player's own bill, from the same.
-pub fn last_bill(heard: Str) -> Text {
-  "{after(heard, "== The bills for 1701 ==\n").cut_text("\n\n").0}\n"
-}
+// Returns the player's own bill for a year, from what they heard as it ended.
+pub fn own_bill(heard: Str, year: Int) -> Text { "{bills_for(heard, year).cut_text("\n\n").0}\n" }
+
+fn bills_for(heard: Str, year: Int) -> Text { after(heard, "== The bills for {year} ==\n") }
 
 fn after(text: Str, marker: Str) -> Text {
   text.cut_text(marker).1 else panic("no `{marker}` in: {text}")

@@ -1,7 +1,7 @@
 // Checks that a result is what its players were told, and who is shown it, against a plain record
 // of what each of them did and heard.
 import ../test_server { no_seat }
-import ../wire { final_scores, last_bill }
+import ../wire { final_scores, own_bill }
 import ./roster { Guest, Roster }
 
 const abandoned = "Your last game was abandoned, and has no result. This is the one before it.\n"
@@ -49,7 +49,7 @@ fn ResultsModel.play_out(edit self) {
   for guest in @roster.guests {
     :connected(client) = guest.whereabouts else continue
     text = heard.get(client) else panic("{guest.name} heard nothing")
-    (scores, bills[guest.key]) = (final_scores(text), last_bill(text))
+    (scores, bills[guest.key]) = (final_scores(text, 1701), own_bill(text, 1701))
   }
 
   @latest = Told { game: @games, keys, scores, bills, at: Clock.monotonic() }

@@ -3,13 +3,17 @@ import clock { FakeRandom }
 import tasks
 import server/scenarios { checkpoint, close, send_sigterm, wait, write_bytes }
 import ./audit { audit_game }
-import ./wire { final_scores, own_bill, receive, rejoin_line, send, start_game }
+import ./replies { invite_hint, no_seat, not_started, too_late }
+import ./wire { final_scores, play_to_last_turn, receive, rejoin_line, send, start_game }
 
-fn with_server(scenario: fn()) {
+pub fn with_server(scenario: fn()) {
   scenarios.run(main, settings: ["--listen", "127.0.0.1:8090"], scenario)
 }
 
-const invite_hint = "Or say `invite easy` or `invite hard` to add a computer player.\n"
+pub fn with_turn_seconds(seconds: Int, scenario: fn()) {
+  settings: List<Text> = ["--listen", "127.0.0.1:8090", "--turn-seconds", "{seconds}"]
+  scenarios.run(main, settings: settings, scenario)
+}
 
 test "players in a town see each other come and go, and other towns don't" with scenarios {
   with_server(() => {
@@ -257,22 +261,6 @@ test "a town that everyone has left is closed" with scenarios {
   })
 }
 
-test "a player who is cut off comes back to the same draft" with scenarios {
-  with_server(() => {
-    rejoin = start_game(["ann", "bob"])[0]
-    _ = send("ann", "levy 1 3 7\nbrick n1\nopen n1")
-    bill = send("ann", "bill")
-    close("ann")
-    wait(3s)
-    expect send("ann2", rejoin).contains("open n1 (")
-    expect send("ann2", "bill") == bill
-    expect receive("bob").ends_with("ann has gone away.\nann is back.\n")
-
-    wait(3m)
-    expect receive("bob") == ""
-  })
-}
-
 type Ploy = rejoin | leave_and_rejoin | ask | order_and_undo | talk_nonsense
 
 test "a turn ends on time, whatever the player who holds it up does" with scenarios {
@@ -317,7 +305,7 @@ test "a player who stops reading is dropped after a minute, and the game goes on
 }
 
 test "every town keeps the time that `--turn-seconds` sets" with scenarios {
-  scenarios.run(main, settings: ["--listen", "127.0.0.1:8090", "--turn-seconds", "20"], () => {
+  with_turn_seconds(20, () => {
     for seat in 0..6 { _ = send("big{seat}", "join p{seat} york") }
     for seat in 0..2 { _ = send("small{seat}", "join p{seat} bath") }
     for name in ["big1", "small1"] {
@@ -331,175 +319,12 @@ test "every town keeps the time that `--turn-seconds` sets" with scenarios {
   })
 }
 
-test "a key is long, new each time, and told only to its owner" with scenarios {
-  with_server(() => {
-    _ = send("bob", "join bob")
-    first = rejoin_line(send("ann", "join ann"))
-    close("ann")
-    second = rejoin_line(send("ann", "join ann"))
-    expect first != second and second.size == "rejoin london ".size + 32
-    _ = send("ann", "start")
-    _ = send("ann2", second)
-    expect not send("bob", "look\nhouse ann\nscores").contains(second.last_bytes(32))
-  })
-}
-
-test "a wrong key takes no seat, and closes the connection" with scenarios {
-  with_server(() => {
-    rejoin = start_game(["ann", "bob"])[0]
-    guess = each("rejoin london ann", rejoin.replace("london", "bath"), rejoin[..rejoin.size - 1])
-    reply = write_bytes("eve", "{guess}\n", 1s)
-    expect reply.bytes().ends_with("! No seat has that key. Goodbye.\n") and reply.is_closed()
-    expect send("bob", rejoin) == "! You're already in a town.\n"
-    expect receive("ann") == ""
-  })
-}
-
-test "when several connections claim a seat at once, just one keeps it" with scenarios {
-  with_server(() => {
-    rejoin = start_game(["ann", "bob"])[0]
-    heard = simulate(only: [], () => tasks.map_index(3, i => send("ann{i}", rejoin)))
-    expect heard.count(text => text.ends_with("somewhere else. Goodbye.\n")) == 2
-    expect receive("ann") == "You've rejoined from somewhere else. Goodbye.\n"
-    expect receive("bob") == "ann is back.\n".repeat(3)
-  })
-}
-
 test "a stranger can read the commands and the rules" with scenarios {
   with_server(() => {
     expect send("ann", "help").ends_with("rules, help, quit\n")
     expect send("ann", "rules").contains("1 to brick up a bay, 3 to open one, and 2 to")
   })
 }
-
-// Plays a game of two or three until everyone is remodeling in its last year.
-fn play_to_last_turn(names: [Str]) {
-  for turn in 0..6 {
-    expect send(names[turn % names.size], "levy 1 3 7").contains("year {turn + 1} of 6")
-    if turn < 5 {
-      for name in names { _ = send(name, "done") }
-    }
-  }
-}
-
-const no_seat = "! No seat has that key. Goodbye.\n"
-const not_started = "! The game hasn't started. Anyone can say `start`.\n"
-
-test "after a game, its players can look back at it, and a newcomer can't" with scenarios {
-  with_server(() => {
-    start_game(["ann", "bob"], "bath")
-    play_to_last_turn(["ann", "bob"])
-    _ = send("bob", "brick n1\nopen n1")
-    bobs_house = send("bob", "house").replace("Your house", "bob's house")
-    _ = send("bob", "done")
-    (ann_heard, bob_heard) = (send("ann", "done"), receive("bob"))
-
-    expect send("ann", "scores") == final_scores(ann_heard, 1701)
-    expect send("ann", "bill") == "Your bill for 1701:\n{own_bill(ann_heard, 1701)}"
-    expect send("ann", "house").starts_with("Your house, with 60 daylight:")
-    expect send("ann", each("done", "try 1 3 7")) == not_started
-    for (who, line) in [("bob", ""), ("bob", "quit"), ("new", "join bob bath")] {
-      expect not send(who, line).contains("! ")
-      _ = receive("ann")
-      expect send("ann", "bill bob") == "bob's bill for 1701:\n{own_bill(bob_heard, 1701)}"
-      expect send("ann", "house bob") == bobs_house
-    }
-
-    expect send("new", "scores\nbill\nhouse ann") == not_started.repeat(3)
-  })
-}
-
-test "a player who misses the end has ten minutes to learn who won" with scenarios {
-  with_server(() => {
-    rejoins = start_game(["ann", "bob"], "bath")
-    play_to_last_turn(["ann", "bob"])
-    _ = send("bob", "done")
-    close("bob")
-    heard = send("ann", "done")
-    _ = send("ann", "quit")
-
-    wait(9m)
-    _ = receive("bob")
-    expect send("bob", rejoins[1]) == final_scores(heard, 1701)
-    expect send("bob", "look") == "! First say `join NAME`.\n"
-    if each(false, true) {
-      expect send("bob", "join bob bath").contains("In town: bob.")
-    }
-
-    wait(2m)
-    reply = write_bytes("late", "{rejoins[1]}\n", 1s)
-    expect reply.bytes().ends_with(no_seat) and reply.is_closed()
-  })
-}
-
-test "someone who is shown a result is still a stranger, and is dropped if silent" with scenarios {
-  with_server(() => {
-    rejoins = start_game(["ann", "bob"], "bath")
-    play_to_last_turn(["ann", "bob"])
-    for name in ["ann", "bob"] { _ = send(name, "done") }
-    close("bob")
-    expect send("bob", rejoins[1]).contains("The tax is repealed")
-    expect send("ann2", rejoins[0]).contains("ann is back.")
-    wait(11m)
-    expect receive("bob") == "You've been quiet for too long. Goodbye.\n"
-    expect send("ann2", "scores").contains("The tax is repealed")
-  })
-}
-
-test "a game that everyone leaves has a result only if it had reached its last year"
-    with scenarios {
-  with_server(() => {
-    rejoins = start_game(["ann", "bob"], "bath")
-    is_last_year = each(false, true)
-    if is_last_year { play_to_last_turn(["ann", "bob"]) }
-    for name in ["ann", "bob"] { close(name) }
-    wait(125s)
-    reply = send("bob", rejoins[1])
-    expect if is_last_year {
-      reply.contains("The tax is repealed")
-    } else {
-      reply.ends_with(no_seat)
-    }
-  })
-}
-
-test "short turns give a deserted game a result if they reach its last year in two minutes"
-    with scenarios {
-  // The last year begins after ten turns.
-  (seconds, has_result) = each((10, true), (13, false))
-  settings: List<Text> = ["--listen", "127.0.0.1:8090", "--turn-seconds", "{seconds}"]
-  scenarios.run(main, settings: settings, () => {
-    rejoins = start_game(["ann", "bob"], "bath")
-    for name in ["ann", "bob"] { close(name) }
-    for _ in 0..125 { wait(1s) }
-    reply = send("bob", rejoins[1])
-    expect if has_result { reply.contains("The tax is repealed") } else { reply.ends_with(no_seat) }
-  })
-}
-
-test "a key gives its own game's result while the next is played, and nobody is told"
-    with scenarios {
-  with_server(() => {
-    rejoins = start_game(["ann", "bob", "cat"], "bath")
-    play_to_last_turn(["ann", "bob", "cat"])
-    for name in ["bob", "cat"] { _ = send(name, "done") }
-    close("bob")
-    heard = send("ann", "done")
-    _ = send("ann", "start")
-    for name in ["bob", "cat"] { _ = receive(name) }
-
-    expect send("bob", rejoins[1]) == final_scores(heard, 1701)
-    expect receive("ann") == "" and receive("cat") == ""
-    expect send("ann", "scores").words().list()[4..].join(" ") == "ann 0 0 0 0 cat 0 0 0 0"
-    expect send("eve", "rejoin bath {"0".repeat(32)}").ends_with(no_seat)
-
-    for name in ["ann", "cat"] { close(name) }
-    wait(3m)
-    expect send("bob", rejoins[1]) == final_scores(heard, 1701)
-  })
-}
-
-const too_late = "! That year has already ended.\n"
 
 // In 1696 bob says `done`, and ann's time runs out. Returns within two seconds of that.
 fn let_ann_run_out_of_time() {
@@ -708,59 +533,6 @@ test "a last year that its one person leaves is finished, and the computer playe
     wait(125s)
     expect send("ann2", rejoin).ends_with("wren wins!\n")
     expect send("ann2", "join ann bath").contains("In town: ann. Waiting for company.")
-  })
-}
-
-const abandoned = "Your last game was abandoned, and has no result. This is the one before it.\n"
-
-// Ann, bob and wren finish a game. Bob leaves, and ann starts another. Returns their `rejoin`
-// lines, and the first game's scores and winner.
-fn start_second_game() -> (List<Text>, Text) {
-  rejoins = ["ann", "bob"].map(name => rejoin_line(send(name, "join {name} bath")))
-  _ = send("ann", "invite\nstart")
-  var heard = ""
-  for year in 0..6 {
-    if year % 3 < 2 { _ = send(["ann", "bob"][year % 3], "levy 1 3 7") }
-    _ = send("bob", "done")
-    heard = send("ann", "done")
-  }
-
-  _ = send("bob", "quit")
-  expect send("ann", "start").contains("== 1696, year 1 of 6")
-  (copy rejoins[..], final_scores(heard, 1701))
-}
-
-test "a key whose last game was abandoned says so, before the earlier game's result"
-    with scenarios {
-  with_server(() => {
-    (rejoins, scores) = start_second_game()
-    close("ann")
-    wait(3m)
-    for name in ["ann2", "bob2"] { _ = receive(name) }
-    for _ in 0..2 {
-      expect send("ann2", rejoins[0]) == abandoned + scores
-      expect send("bob2", rejoins[1]) == scores
-      wait(3m)
-    }
-
-    wait(1m)
-    expect send("ann2", rejoins[0]) == no_seat
-    expect send("bob2", rejoins[1]) == no_seat
-  })
-}
-
-test "a key whose last game was finished without its player gives just that game's result"
-    with scenarios {
-  with_server(() => {
-    (rejoins, first_scores) = start_second_game()
-    for _ in 0..2 { _ = send("ann", "levy 1 3 7\ndone\ndone") }
-    expect send("ann", "levy 1 3 7\ndone").contains("year 6 of 6")
-    close("ann")
-    wait(3m)
-    _ = receive("ann2")
-    reply = send("ann2", rejoins[0])
-    expect reply.starts_with(first_scores.cut('\n').0) and reply.contains("The tax is repealed")
-    expect not reply.contains("bob")
   })
 }
 

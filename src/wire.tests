@@ -22,6 +22,16 @@ pub fn start_game(names: [Str], town: Str = "london") -> ignorable List<Text> {
   rejoins
 }
 
+// Plays a game of two or three until everyone is remodeling in its last year.
+pub fn play_to_last_turn(names: [Str]) {
+  for turn in 0..6 {
+    expect send(names[turn % names.size], "levy 1 3 7").contains("year {turn + 1} of 6")
+    if turn < 5 {
+      for name in names { _ = send(name, "done") }
+    }
+  }
+}
+
 // Returns the last table of scores and the winner, from what a player heard as a game ended. A game
 // of two, three or six ends in 1701, one of four in 1703, and one of five in 1700.
 pub fn final_scores(heard: Str, last_year: Int) -> Text {

@@ -1,10 +1,9 @@
 // Checks that a result is what its players were told, and who is shown it, against a plain record
 // of what each of them did and heard.
+import ../replies { abandoned }
 import ../test_server { no_seat }
 import ../wire { final_scores, own_bill }
 import ./roster { Guest, Roster }
-
-const abandoned = "Your last game was abandoned, and has no result. This is the one before it.\n"
 
 type Who = Int where 0 <= it < 3
 type Minutes = Int where 1 <= it <= 11

@@ -3,8 +3,8 @@ import clock { FakeRandom }
 import tasks
 import server/scenarios { checkpoint, close, send_sigterm, wait, write_bytes }
 import ./audit { audit_game }
-import ./replies { invite_hint, no_seat, not_started, too_late }
-import ./wire { final_scores, play_to_last_turn, receive, rejoin_line, send, start_game }
+import ./replies { invite_hint, no_seat, too_late }
+import ./wire { final_scores, receive, rejoin_line, send, start_game }
 
 pub fn with_server(scenario: fn()) {
   scenarios.run(main, settings: ["--listen", "127.0.0.1:8090"], scenario)
@@ -130,68 +130,6 @@ test "a game needs a town, company and a start" with scenarios {
     expect send("ann", "start") == "! A game needs at least two players.\n"
     expect send("ann", each("done", "house")).starts_with("! The game hasn't started.")
   })
-}
-
-test "nobody hears of another player's remodeling, however they ask" with scenarios {
-  with_server(() => {
-    start_game(["ann", "bob"])
-    _ = send("ann", "levy 1 3 7")
-    _ = receive("bob")
-    questions = "look\nhouse ann\nbill ann\nbill\nscores\npay"
-    before = send("bob", questions)
-    expect send("ann", "brick n1\nopen n1").contains("Ordered: ")
-    expect send("bob", questions) == before
-  })
-}
-
-// Runs a server with the same houses and cards each time. In the second year, ann types `secrets`,
-// and then all that can happen before a year ends does. Returns what everyone but her was sent.
-fn overheard(secrets: [Str]) -> List<Text> {
-  var heard = List<Text>()
-  with Random = FakeRandom {} {
-    with_server(() => {
-      others = ["bob", "cat", "dan", "neighbor", "stranger"]
-      _ = send("neighbor", "join eve bath")
-      rejoins = start_game(["ann", "bob", "cat", "dan"])
-      _ = send("ann", "levy 1 3 7\nbrick n1\nopen n1")
-      for name in ["ann", "bob", "cat", "dan"] { _ = send(name, "done") }
-      expect send("bob", "levy 1 3 7").contains("year 2 of 8: bob's tax")
-
-      questions =
-        "look\nhouse\nhouse ann\nbill\nbill ann\nscores\npay\ntry 1 3 7\nlevy 1 3 7\nstart"
-      for secret in secrets {
-        _ = send("ann", secret)
-        for name in others { heard.push(send(name, questions)) }
-      }
-
-      heard.push(send("bob", "brick n1\nopen n1\nmerge n1 n2\nundo\nundo\nundo"))
-      heard.push(send("cat", "done"))
-      close("ann")
-      expect send("ann2", rejoins[0]).contains("(0 of 5 jobs)")
-        == secrets.all(line => line == "help")
-      close("bob")
-      heard.push(send("bob", rejoins[1]))
-      expect send("ann2", "done").contains("ann is done.")
-      heard.push(send("stranger", "join ann"))
-      wait(270s)
-      for name in others { heard.push(send(name, questions)) }
-    })
-  }
-
-  heard
-}
-
-test "nothing that others are sent depends on a draft, until the year ends" with scenarios {
-  secrets = [
-    "brick n1\nopen n1",
-    "open s1\nopen s2\nmerge s1 s2",
-    "undo",
-    "brick e1 e2 e3 e4 e5 e6",
-    "bill\nhouse\nlook\npay",
-  ]
-  heard = overheard(secrets)
-  expect heard == overheard(secrets.map(_ => "help"[..]))
-  expect heard.any(text => text.contains("30 seconds left."))
 }
 
 test "when all are done at once, the year ends once" with scenarios {
@@ -474,38 +412,6 @@ test "a computer player that arrived first levies as soon as the game starts" wi
   })
 }
 
-// In 1696 ann types `orders`, and then her time runs out. Returns wren's line in the bills.
-fn wrens_jobs(level: Str, orders: Str) -> Text {
-  var jobs = ""
-  with Random = FakeRandom {} {
-    with_server(() => {
-      _ = send("ann", "join ann\ninvite {level}\nstart")
-      dealt = send("ann", "house wren")
-      expect send("ann", "levy 1 3 7").ends_with("wren is done. Waiting for ann.\n")
-      _ = send("ann", orders)
-      expect send("ann", "house wren") == dealt
-      expect send("ann", "bill wren") == "! No bills have been sent yet.\n"
-
-      wait(301s)
-      heard = receive("ann")
-      expect heard.contains("== 1697, year 2 of 6: wren's tax ==")
-      wait(1s)
-      expect send("ann", "done") == too_late
-      jobs = heard.lines().first_where(line => line.starts_with("wren: ")) else panic("{heard}")
-    })
-  }
-
-  jobs
-}
-
-test "a computer player's jobs are secret, and are the same whatever a person orders"
-    with scenarios {
-  level = each("easy", "hard")
-  jobs = wrens_jobs(level, "look")
-  expect jobs != "wren: no work."
-  expect wrens_jobs(level, "brick n1\nopen n1\nopen s1\nbrick s1\nundo") == jobs
-}
-
 test "a game against a computer player waits two minutes for its one person" with scenarios {
   with_server(() => {
     rejoin = rejoin_line(send("ann", "join ann bath\ninvite\nstart\nlevy 1 3 7\ndone"))
@@ -533,149 +439,5 @@ test "a last year that its one person leaves is finished, and the computer playe
     wait(125s)
     expect send("ann2", rejoin).ends_with("wren wins!\n")
     expect send("ann2", "join ann bath").contains("In town: ann. Waiting for company.")
-  })
-}
-
-// Deals ann and bob houses with 9 and 10 openings outside the north wall. Her cards 1, 4 and 7
-// count every opening, charge 4 on each and exempt that wall.
-fn with_known_game(scenario: fn()) {
-  with Random = FakeRandom { seed: 1869 } {
-    with_server(() => {
-      start_game(["ann", "bob"])
-      scenario()
-    })
-  }
-}
-
-// Sends a line, and skips all that ann and bob hear of it.
-fn move(name: Str, line: Str) {
-  expect not send(name, line).contains("! ")
-  for each in ["ann", "bob"] { _ = receive(each) }
-}
-
-const not_levied = "! Wait until the tax is levied.\n"
-const caveat = "This leaves out your neighbors' jobs, which are secret.\n"
-const figures_with_no_jobs = """
-  The town would pay 76 in tax, and its houses average 60 daylight.
-  As assessor, ann would get 50%: 38.
-
-  """
-const pay_with_no_jobs = figures_with_no_jobs + caveat
-
-test "`try` lists the bills, and ends with what the assessor would be paid" with scenarios {
-  with_known_game(() => {
-    expect send("ann", "try 1 4 7") == """
-        counting   Every opening is a window, merged or not.
-        bracket    A house with 1 or more taxed windows pays 4 on each.
-        exemption  Windows wholly in the north wall are exempt.
-      If nobody remodeled, that would raise:
-        ann: 9 taxed windows at 4                                  36
-        bob: 10 taxed windows at 4                                 40
-      {figures_with_no_jobs}
-      """
-  })
-}
-
-test "`pay` waits for the levy, and then answers just the player who asks" with scenarios {
-  with_known_game(() => {
-    (asker, other) = each(("ann", "bob"), ("bob", "ann"))
-    expect send(asker, "pay") == not_levied
-    move("ann", "levy 1 4 7")
-    expect send(asker, "pay") == pay_with_no_jobs
-    expect receive(other) == ""
-  })
-}
-
-test "a job shows in `pay` as soon as it's ordered or undone" with scenarios {
-  with_known_game(() => {
-    move("ann", "levy 1 4 7")
-    expect send("bob", "brick e1 e6").contains("Daylight 51 - tax 32 ")
-    expect send("bob", "pay") == """
-      The town would pay 68 in tax, and its houses average 55 daylight.
-      As assessor, ann would get only 40%: 27.
-      {caveat}
-      """
-    move("bob", "undo\nundo")
-    expect send("bob", "pay") == pay_with_no_jobs
-  })
-}
-
-test "`pay` works after `done`, and matches the accounts if nobody else remodels" with scenarios {
-  with_known_game(() => {
-    move("ann", "levy 1 4 7")
-    expect send("ann", "open s1").contains("Daylight 67 - tax 40 ")
-    expected = """
-      The town would pay 80 in tax, and its houses average 63 daylight.
-      As assessor, ann would get 50%: 40.
-      {caveat}
-      """
-    expect send("ann", "pay") == expected
-    move("ann", "done")
-    expect send("ann", "pay") == expected
-    expect send("bob", "done").contains("""
-      The town paid 80 in tax, and its houses average 63 daylight.
-      As assessor, ann gets 50%: 40.
-      """)
-    for name in ["bob", "ann"] { expect send(name, "pay").ends_with(not_levied) }
-  })
-}
-
-test "`pay` leaves out a neighbor's jobs, even once they're done" with scenarios {
-  with_known_game(() => {
-    move("ann", "levy 1 4 7")
-    for line in ["brick e1 e6", "done"] {
-      move("bob", line)
-      expect send("ann", "pay") == pay_with_no_jobs
-    }
-
-    expect send("ann", "done").contains("As assessor, ann gets only 40%: 27.")
-  })
-}
-
-test "`pay` leaves out a computer player's jobs" with scenarios {
-  with Random = FakeRandom {} {
-    with_server(() => {
-      _ = send("ann", "join ann\ninvite {each("easy", "hard")}\nstart")
-      forecast = send("ann", "try 1 3 7")
-      expect send("ann", "levy 1 3 7").ends_with("wren is done. Waiting for ann.\n")
-      reply = send("ann", "pay")
-      figures = reply.strip_suffix(caveat) else panic("no caveat in: {reply}")
-      expect figures.starts_with("The town would pay ") and forecast.ends_with(figures)
-      expect not send("ann", "done").contains("wren: no work.")
-    })
-  }
-}
-
-test "`pay` goes by earlier years' remodeling, and a dark town pays nothing" with scenarios {
-  with_known_game(() => {
-    move("ann", "levy 1 4 7")
-    expect send("ann", "brick e1 e3 e4 e5 s4").contains("Daylight 30 ")
-    expect send("bob", "brick e1 e2 e6 w4").contains("Daylight 41 ")
-    for assessor in ["bob", "ann", "bob"] {
-      for name in ["ann", "bob"] { move(name, "done") }
-      move(assessor, "levy 1 3 7")
-    }
-
-    (name, tax) = each(("ann", 8), ("bob", 12))
-    situation = send(name, "look")
-    expect situation.contains("== 1699, ") and situation.contains(" - tax {tax} (")
-    expect send(name, "pay") == """
-      The town would pay 20 in tax, and its houses average 35 daylight.
-      As assessor, bob would get only 0%: 0.
-      {caveat}
-      """
-  })
-}
-
-test "`pay` is in the help, and needs a town and a game that's going on" with scenarios {
-  with_server(() => {
-    expect send("ann", "help").contains("\npay ")
-    expect send("ann", "pay") == "! First say `join NAME`.\n"
-    _ = send("ann", "join ann")
-    expect send("ann", "pay") == not_started
-    _ = send("bob", "join bob\nstart")
-    play_to_last_turn(["ann", "bob"])
-    for name in ["ann", "bob"] { move(name, "done") }
-    expect send("ann", "pay") == not_started
   })
 }

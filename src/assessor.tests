@@ -8,11 +8,25 @@ import ./year_end { settle }
 
 // By the real accounts of a year in which nobody remodels. It's in sixtieths of a shilling, which
 // any number of other players divides.
-fn real_worth(hand: [Card], numbers: [Int], homes: [House], seat: Int) -> Int {
-  end = settle(Tax.of(numbers.map(number => hand[number - 1])), homes.map(home => Draft(home)))
+pub fn real_worth(levied: Tax, homes: [House], seat: Int) -> Int {
+  end = settle(levied, homes.map(home => Draft(home)))
   var others = end.accounts.map(account => Int(account.bill.total))
   own = others.remove(seat)
   60 * end.pay - 60 * own + 60 * others.sum() / others.size
+}
+
+fn tax_of(hand: [Card], numbers: [Int]) -> Tax { Tax.of(numbers.map(number => hand[number - 1])) }
+
+// Tries each of the 210 legal choices from a dealt hand.
+pub fn best_real_worth(hand: [Card], homes: [House], seat: Int) -> Int {
+  var worths = List<Int>()
+  for choice in 0..1 << 9 {
+    numbers = [1, 2, 3, 4, 5, 6, 7, 8, 9].filter(number => (choice >> (number - 1)) % 2 == 1)
+    worths.push(real_worth(tax_of(hand, numbers) catch _ { continue }, homes, seat))
+  }
+
+  expect worths.size == 2 * 15 * 7
+  worths.max() else panic("no choice is legal")
 }
 
 type Players = Int where 2 <= it <= 6
@@ -28,14 +42,8 @@ test "no legal choice of cards is worth more than a hard assessor's" (seed: u64,
   }
 
   (hand, seat) = (deal.hand(edit rng), rng.below(players))
-  var worths = List<Int>()
-  for choice in 0..1 << 9 {
-    numbers = [1, 2, 3, 4, 5, 6, 7, 8, 9].filter(number => (choice >> (number - 1)) % 2 == 1)
-    worths.push(real_worth(hand, numbers, homes, seat) catch _ { continue })
-  }
-
-  expect worths.size == 2 * 15 * 7
-  expect real_worth(hand, best_cards(hand, homes, seat), homes, seat) == worths.max()
+  levied = tax_of(hand, best_cards(hand, homes, seat))
+  expect real_worth(levied, homes, seat) == best_real_worth(hand, homes, seat)
 }
 
 test "a hard assessor raises less, if the others would pay most of it" {
@@ -68,7 +76,7 @@ test "a hard assessor raises less, if the others would pay most of it" {
     :exemption(:wall(:south)),
   ]
 
-  expect real_worth(hand, [1, 2, 3], homes, 0) == 60 * 60  // The bills are 40, 40 and 40.
-  expect real_worth(hand, [1, 2, 4], homes, 0) == 60 * 65  // They're 10, 30 and 40.
+  expect real_worth(tax_of(hand, [1, 2, 3]), homes, 0) == 60 * 60  // The bills are 40, 40 and 40.
+  expect real_worth(tax_of(hand, [1, 2, 4]), homes, 0) == 60 * 65  // They're 10, 30 and 40.
   expect best_cards(hand, homes, 0) == [1, 2, 4]
 }

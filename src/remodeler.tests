@@ -31,7 +31,7 @@ fn one_job_on(draft: Draft) -> List<Draft> {
 }
 
 // Tries three jobs or fewer in every order, but weighs each house at each price just once.
-fn best_net_in_three(levied: Tax, home: House) -> Int {
+pub fn best_net_in_three(levied: Tax, home: House) -> Int {
   var latest: List<Draft> = [Draft(home)], best = net(levied, Draft(home))
   var seen = Set<(List<Bool>, Int)>()
   for _ in 0..3 {

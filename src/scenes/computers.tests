@@ -3,7 +3,7 @@ import tasks
 import server/scenarios { close, wait }
 import ../main { with_server }
 import ../replies { invite_hint, no_seat }
-import ../wire { final_scores, receive, rejoin_line, send }
+import ../wire { final_scores, receive, rejoin_line, send, start_game }
 
 test "someone who is alone is told about `invite`, and can invite and dismiss" with scenarios {
   with_server(() => {
@@ -35,6 +35,16 @@ test "a computer player's name is its own, and it comes and goes only between ga
     expect send("other", "join hooke").ends_with("! That name is taken.\n")
     _ = send("wren", "start")
     expect send("wren", "invite\ndismiss hooke") == "! The game has already started.\n".repeat(2)
+  })
+}
+
+test "during a game, a level or a name that can't be read is refused as a mistake" with scenarios {
+  with_server(() => {
+    start_game(["ann", "bob"])
+    expect send("ann", "invite clever") == "! Say `invite easy` or `invite hard`.\n"
+    expect send("ann", "dismiss wren!") == "! A name is up to 12 letters and digits.\n"
+    expect send("ann", "invite hard") == "! The game has already started.\n"
+    expect receive("bob") == ""
   })
 }
 

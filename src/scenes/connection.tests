@@ -40,6 +40,18 @@ test "a line that's too long closes the connection" with scenarios {
   })
 }
 
+test "a line can have 256 bytes and no more, whether it ends in LF or CRLF" with scenarios {
+  with_server(() => {
+    ending = each("\n", "\r\n")
+    _ = receive("ann")
+    longest = write_bytes("ann", "{"look".pad_end(256)}{ending}", 1s)
+    expect longest.bytes() == "! First say `join NAME`.\n" and not longest.is_closed()
+
+    too_long = write_bytes("ann", "{"look".pad_end(257)}{ending}", 1s)
+    expect too_long.bytes() == "That line is too long. Goodbye.\n" and too_long.is_closed()
+  })
+}
+
 test "a silent stranger is dropped, but a player may wait for friends" with scenarios {
   with_server(() => {
     _ = receive("stranger")

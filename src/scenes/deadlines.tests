@@ -51,6 +51,31 @@ test "every town keeps the time that `--turn-seconds` sets" with scenarios {
   })
 }
 
+test "a turn of 31 seconds has its reminder almost at once" with scenarios {
+  with_turn_seconds(31, () => {
+    for name in ["ann", "bob"] { _ = send(name, "join {name}") }
+    began = checkpoint().at
+    ann_heard = send("ann", "start")
+    wait(2s)
+    for heard in [ann_heard + receive("ann"), receive("bob")] {
+      expect heard.ends_with("This turn ends in 0:31.\n30 seconds left. Waiting for ann.\n")
+    }
+
+    expect checkpoint().at - began <= 3000
+  })
+}
+
+test "a turn of 30 seconds has no reminder" with scenarios {
+  with_turn_seconds(30, () => {
+    for name in ["ann", "bob"] { _ = send(name, "join {name}") }
+    ann_heard = send("ann", "start")
+    wait(65s)
+    for heard in [ann_heard + receive("ann"), receive("bob")] {
+      expect heard.contains("== The bills for 1696 ==") and not heard.contains("seconds left")
+    }
+  })
+}
+
 test "a game ends even if nobody plays" with scenarios {
   with_server(() => {
     start_game(["ann", "bob"])

@@ -33,6 +33,21 @@ test "a player who is cut off comes back to the same draft" with scenarios {
   })
 }
 
+test "a seat can be taken back before a game, even with the line in capitals" with scenarios {
+  with_server(() => {
+    rejoin = rejoin_line(send("ann", "join ann bath"))
+    _ = send("bob", "join bob bath")
+    for name in ["ann", "ann2"] { _ = receive(name) }
+
+    expect send("ann2", rejoin.upper_ascii())
+      == "ann is back.\nIn town: ann, bob. Say `start` to play.\n"
+    goodbye = write_bytes("ann", "", 1s)
+    expect goodbye.bytes() == "You've rejoined from somewhere else. Goodbye.\n"
+    expect goodbye.is_closed()
+    expect receive("bob") == "ann is back.\n"
+  })
+}
+
 test "a wrong key takes no seat, and closes the connection" with scenarios {
   with_server(() => {
     rejoin = start_game(["ann", "bob"])[0]

@@ -1,4 +1,4 @@
-// Times turns on the built server while it's full, busy and churning. A simulation can't show this,
+// Turns end on time while the server is full, busy and churning. A simulation can't show this,
 // since work takes no time there, and its tasks don't queue for the core as real ones do.
 import net
 import tasks

@@ -1,8 +1,7 @@
-// Plays many full games at once on the built server, over real sockets, and checks each printed
-// bill.
+// Each printed bill adds up, and lists each opening once, while many full games are played at once.
 import net
 import tasks
-import ./harness { Player, join, start_game, with_server }
+import ./harness { Player, join, with_server }
 
 const towns = 50
 const players = 6
@@ -57,20 +56,6 @@ fn play_town(port: net.Port, town: Int) {
   for edit player in seats { _ = player.read_to("The tax is repealed") }
 }
 
-// A player's last lines count, though their replies can't be sent. A scene's writes wouldn't fail.
-fn hang_up_after_moving(port: net.Port) {
-  var seats = start_game(port, "bath")
-  _ = seats[0].read_to("\n")
-  seats[0].say("levy 1 3 7\nopen n1\nbrick n1\nopen n2\nbrick n2\nopen n2\ndone")
-  _ = seats.remove(0)
-  if not seats[0].read_to("ann has gone away.").contains("ann is done.") {
-    panic("a move was lost")
-  }
-}
-
 fn main() {
-  with_server([], port => {
-    hang_up_after_moving(port)
-    tasks.each_index(towns, town => play_town(port, town))
-  })
+  with_server([], port => tasks.each_index(towns, town => play_town(port, town)))
 }

@@ -1,5 +1,5 @@
-// Times turns and joins on the built server while 9,000 connections, each in a game against five
-// hard players, keep it busy.
+// People can join, and their turns end on time, while 9,000 connections flood the server with
+// lines. Each of those is in a game against five hard players.
 import io
 import net
 import settings

@@ -1,5 +1,5 @@
-// With 256 MB, the built server outlasts a visitor who holds 950 connections, abandons 12,000 towns
-// and then plays on the 950.
+// With 256 MB, players stay connected, and people can still join and rejoin, while a visitor holds
+// 950 connections, abandons 12,000 towns and then plays on the 950.
 import net
 import tasks
 import ./harness { Player, connect, join, start_game, while_asking_pay, with_server }

@@ -1,5 +1,5 @@
-// A visitor starts and leaves more games than the built server holds, while a game's players are
-// cut off.
+// A game whose players are cut off is still there after a visitor has started and left more games
+// than the server holds.
 import net
 import tasks
 import ./harness { connect, start_game, with_server }

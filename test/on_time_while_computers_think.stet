@@ -1,4 +1,5 @@
-// Times turns on the built server while visitors keep many hard computer players thinking.
+// People can join, and their turns end on time, while visitors keep many hard computer players
+// thinking.
 import net
 import tasks
 import ./harness { Player, check_turns, connect, found_town, with_server }

@@ -21,10 +21,27 @@ pub fn connect(port: net.Port) -> Player {
 pub fn join(port: net.Port, name: Str, town: Str) -> Player {
   var player = connect(port)
   player.say("join {name} {town}")
-  welcome = player.read_to("\n")
-  player.rejoin_line =
-    welcome.cut_text("come back with: ").1 else panic("{name} couldn't join {town}: {welcome}")
-  _ = player.read_to("In town")
+  player.read_welcome(town)
+  player
+}
+
+fn Player.read_welcome(edit self, town: Str) {
+  welcome = @read_to("\n")
+  @rejoin_line =
+    welcome.cut_text("come back with: ").1 else panic("couldn't join {town}: {welcome}")
+  _ = @read_to("In town")
+}
+
+// Invites five hard players, and sends the lines in `then` without waiting for them to arrive.
+pub fn Player.invite_five_hard(self, then: Str) { @say("invite hard\n".repeat(5) + then) }
+
+// Returns a visitor who has founded a town and done the same. Nothing waits for a reply until all
+// of it has been sent, since on a busy server that would slow the visitor down.
+pub fn seat_against_five(port: net.Port, town: Str, then: Str) -> Player {
+  var player = connect(port)
+  player.say("join eve {town}")
+  player.invite_five_hard(then)
+  player.read_welcome(town)
   player
 }
 
@@ -40,6 +57,13 @@ pub fn start_game(port: net.Port, town: Str) -> List<Player> {
 }
 
 pub fn Player.say(self, line: Str) { @socket.add("{line}\n".bytes) }
+
+// Runs work that may be canceled. Any other failure means that the server cut this person off.
+pub fn must_stay_connected<E: Shown>(who: Str, work: fn() fails E) {
+  work() catch why {
+    if not tasks.is_canceled() { panic("{who} was cut off: {why}") }
+  }
+}
 
 // Repeats these lines without reading, until it's canceled or the server is far behind with them.
 pub fn Player.keep_saying(self, lines: Str) {
@@ -92,16 +116,29 @@ pub fn check_turns(edit player: Player, turn_time: Duration, max_overrun: Durati
   }
 }
 
+pub data TimeLimits { turn_time: Duration, max_overrun: Duration, max_time_to_join: Duration }
+
+// In a town for each of these invitations, two people arrive at some point in a turn, send it,
+// start a game and stay silent.
+pub fn watch_turns(port: net.Port, prefix: Str, invitations: [Text], limits: TimeLimits) {
+  tasks.each_index(invitations.size, town => {
+    _ = tasks.sleep(2s + 1ms * Random.below(limits.turn_time.ms()))
+    :whole(seated) = tasks.within(limits.max_time_to_join, () => found_town(port, "{prefix}{town}"))
+      else panic("two people couldn't join")
+    var players = seated
+    players[0].say(invitations[town])
+    check_turns(edit players[0], limits.turn_time, limits.max_overrun)
+  })
+}
+
 // Runs `work` while these players, who are remodeling, ask for `pay` and have to be answered.
 pub fn while_asking_pay<E>(edit players: List<Player>, work: fn() fails E) {
   tasks.cancel_when_with(edit players, work, askers => tasks.each(edit askers, (_, player) => {
     while tasks.sleep(200ms) is :woke {
-      {
+      must_stay_connected("a seated player", () => {
         player.say("pay")
         _ = player.read_to("would get")
-      } catch why {
-        if not tasks.is_canceled() { panic("a seated player was cut off: {why}") }
-      }
+      })
     }
   }))
 }

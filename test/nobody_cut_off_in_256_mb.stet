@@ -9,7 +9,7 @@ const abandoned_towns = 12_000
 
 // Leaves the town with both a result and a game, against five hard players.
 fn play_on(edit player: Player) {
-  player.say("invite hard\n".repeat(5) + "start\nlevy 1 3 7\n" + "done\n".repeat(6))
+  player.invite_five_hard(then: "start\nlevy 1 3 7\n" + "done\n".repeat(6))
   player.say("start\nlevy 1 3 7\ndone\npay")
   _ = player.read_to("would get")
 }

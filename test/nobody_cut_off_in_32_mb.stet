@@ -3,7 +3,10 @@
 // connections in each way that costs memory.
 import net
 import tasks
-import ./harness { Player, connect, join, start_game, while_asking_pay, with_server }
+import ./harness {
+  Player, connect, join, must_stay_connected, seat_against_five, start_game, while_asking_pay,
+  with_server,
+}
 
 const megabytes = 32
 const connections = 120  // The server takes four for each MB.
@@ -51,8 +54,7 @@ fn indulge(port: net.Port, habit: Habit, visitor: Int) {
     return
   }
 
-  player = join(port, "v", town)
-  player.say("invite hard\n".repeat(5) + "start\nlevy 1 3 7")
+  player = seat_against_five(port, town, then: "start\nlevy 1 3 7")
   match habit {
     :play_flat_out => player.pester("start\nlevy 1 3 7\ndone")
     :play_in_bursts => tasks.cancel_when(
@@ -91,9 +93,9 @@ fn main() {
           while_asking_pay(edit london, () => { _ = tasks.sleep(6s) })
           check_lets_people_in(port, edit london[0], "new{Int(habit)}")
         },
-        () => tasks.each_index(connections, visitor => indulge(port, habit, visitor)) catch why {
-          if not tasks.is_canceled() { panic("a visitor was refused: {why}") }
-        },
+        () => must_stay_connected("a visitor", () => {
+          tasks.each_index(connections, visitor => indulge(port, habit, visitor))
+        }),
       )
       _ = tasks.sleep(1s)
     }

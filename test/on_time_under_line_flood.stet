@@ -5,17 +5,16 @@ import net
 import settings
 import tasks
 import unix
-import ./harness { Player, check_turns, found_town, join, with_server }
+import ./harness {
+  Player, TimeLimits, must_stay_connected, seat_against_five, watch_turns, with_server,
+}
 
-const turn_time = 5s
-const max_overrun = 3s
-const max_time_to_join = 10s
+const limits = TimeLimits { turn_time: 5s, max_overrun: 3s, max_time_to_join: 10s }
 const visitors = 9000
 
 fn seat_visitors(port: net.Port) -> List<Player> {
   var players = tasks.map_index(visitors, max_tasks: 100, town => {
-    var player = join(port, "v", "busy{town}")
-    player.say("invite hard\n".repeat(5))
+    var player = seat_against_five(port, "busy{town}", then: "")
     _ = player.read_to("locke (hard) moves")
     player
   })
@@ -36,7 +35,7 @@ fn indulge(player: Player, habit: Habit) {
   game = "start\nlevy 1 3 7\n" + "done\n".repeat(6)
   _ = tasks.all(
     () => player.ignore_replies(),
-    () => {
+    () => must_stay_connected("a visitor", () => {
       match habit {
         :ask_pay => player.say("pay\n".repeat(2000))
         :play_flat_out => player.say(game.repeat(200))
@@ -44,31 +43,17 @@ fn indulge(player: Player, habit: Habit) {
         :read_rules => player.say("rules\n".repeat(2000))
         :make_mistakes => player.say("dance\nundo\n".repeat(1000))
         :press_enter => player.say("\n".repeat(8000))
-      } catch why {
-        if not tasks.is_canceled() { panic("a visitor was cut off: {why}") }
       }
-    },
+    }),
   )
-}
-
-// Two people arrive, invite computer players, start a game and stay silent.
-fn watch_turns(port: net.Port, town: Str, invitations: Str) {
-  :whole(seated) = tasks.within(max_time_to_join, () => found_town(port, town))
-    else panic("two people couldn't join")
-  var players = seated
-  players[0].say(invitations)
-  check_turns(edit players[0], turn_time, max_overrun)
 }
 
 fn check_under_load(habits: [Habit]) {
   invitations: List<Text> = ["", "invite easy", "invite hard", "invite hard\n".repeat(4)]
-  with_server(["--turn-seconds", "{turn_time.seconds()}"], port => {
+  with_server(["--turn-seconds", "{limits.turn_time.seconds()}"], port => {
     busy = seat_visitors(port)
     tasks.cancel_when(
-      () => tasks.each_index(2 * invitations.size, town => {
-        _ = tasks.sleep(2s + 1ms * Random.below(turn_time.ms()))
-        watch_turns(port, "quiet{town}", invitations[town / 2])
-      }),
+      () => watch_turns(port, "quiet", invitations + invitations, limits),
       () => tasks.each_index(visitors, index => indulge(busy[index], habits[index % habits.size])),
     )
   })

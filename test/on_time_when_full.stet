@@ -2,7 +2,9 @@
 // since work takes no time there, and its tasks don't queue for the core as real ones do.
 import net
 import tasks
-import ./harness { Player, check_turns, connect, found_town, start_game, with_server }
+import ./harness {
+  Player, check_turns, connect, found_town, must_stay_connected, start_game, with_server,
+}
 
 const turn_time = 5s
 
@@ -17,15 +19,12 @@ const visitors = 50
 // Starts and leaves one game after another, until it's canceled. Each displaces a town.
 fn churn(port: net.Port, visitor: Int) {
   var games = 0
-  loop {
-    _ = start_game(port, "v{visitor}x{games}") catch why {
-      if tasks.is_canceled() { return }
-
-      panic("a visitor was cut off: {why}")
+  must_stay_connected("a visitor", () => {
+    loop {
+      _ = start_game(port, "v{visitor}x{games}")
+      games += 1
     }
-
-    games += 1
-  }
+  })
 }
 
 // On a full server, a game that has been left gives way to the next town.

@@ -3,10 +3,11 @@
 import runtime
 import shared_state { SharedState, Table, Tx, Visitor }
 import tasks
+import ./outbox { Outbox }
 import ./refusal { Refusal }
 import ./town { Action, ClientId, NoSuchSeat, Town, max_players }
+import ./wakeup { wakeup_for }
 
-const max_outbox_size = 64 << 10  // A client that falls further behind than this is disconnected.
 const most_towns = 10_000
 
 // The largest town takes 27 KB, so this is just over a quarter of the memory. The listener gives
@@ -15,12 +16,8 @@ const towns_per_megabyte = 10
 
 const tick_time = 1s
 const max_ticks_at_once = 32  // Lines and other clocks wait while these run.
-const output_added = tasks.Notify.new()
 
 pub shared port Shared = SharedState<State>
-
-// If `is_last` is set, the connection ends once this has been sent.
-pub data Outbox { text: Text = "", is_last: Bool = false }
 
 data Client { outbox: Outbox = Outbox {}, town: Text? = none }
 
@@ -55,9 +52,6 @@ fn towns_that_fit(memory_limit: Int?) -> Int {
   bytes = memory_limit else return most_towns
   min((bytes >> 20) * towns_per_megabyte, most_towns)
 }
-
-// Is woken whenever the client's outbox is added to.
-pub fn output_for(client: ClientId) -> tasks.Notify { output_added.derive(client) }
 
 pub fn State.connect(edit self) -> ClientId {
   client = @next_client
@@ -204,8 +198,6 @@ fn State.deliver_mail(edit self, edit tx: Tx, town: Str) {
 fn State.send(edit self, edit tx: Tx, client: ClientId, text: Str, is_last: Bool = false) {
   edit outbox = @clients.at_to_edit(client).outbox
   if outbox.is_last { return }
-  is_full = outbox.text.size + text.size > max_outbox_size
-  outbox.text.add(if is_full { "You fell too far behind.\n" } else { "{text}\n" })
-  outbox.is_last = is_last or is_full
-  tx.wake_all(output_for(client))
+  outbox.add(text, is_last)
+  tx.wake_all(wakeup_for(client))
 }

@@ -9,6 +9,7 @@ import ./refusal { Refusal }
 import ./state { Shared }
 import ./town { ClientId, NoSuchSeat }
 import ./usher { Streak, Usher }
+import ./wakeup { wakeup_for }
 
 const max_line_size = 256
 
@@ -42,7 +43,7 @@ pub fn handle_connection(edit connection: listener.Connection) {
     connection.mark_idle()
     line = connection.read_line_or(
       max_line_size,
-      state.output_for(session.client),
+      wakeup_for(session.client),
       () => has_output(session.client),
     ) else continue
 
@@ -74,7 +75,7 @@ fn send_outbox(edit connection: listener.Connection, client: ClientId) -> Bool {
 fn wait_for_turn(edit connection: listener.Connection, client: ClientId, streak: Int) -> Bool {
   ticket = Usher.enter(client, streak)
   while Usher.is_waiting(ticket) {
-    is_woken = state.output_for(client)
+    is_woken = wakeup_for(client)
       .wait_until(forever, () => not Usher.is_waiting(ticket) or has_output(client))
     if not is_woken { fail listener.EndReason.draining }
     if has_output(client) {

@@ -2,8 +2,8 @@
 // because the clocks and the listener have to take turns with every task that's ready to run.
 import sorted { SortedMap }
 import tasks
-import ./state
 import ./town { ClientId }
+import ./wakeup { wakeup_for }
 
 const pause = 1s
 const pairs_called_at_once = 32
@@ -39,7 +39,7 @@ pub type Queue {
 
 pub fn new() -> Queue { Queue {} }
 
-// When the ticket is called, `state.output_for(client)` is woken.
+// When the ticket is called, `wakeup_for(client)` is woken.
 fn Queue.enter(edit self, client: ClientId, streak: Int) -> Ticket {
   ticket = @next_ticket
   @next_ticket += 1
@@ -64,7 +64,7 @@ fn Queue.call_next(edit self) {
 fn Queue.call(edit self, ticket: Ticket) {
   waiter = @by_arrival.remove(ticket) else panic("both orders have the same tickets")
   _ = @by_streak.remove((waiter.streak, ticket))
-  state.output_for(waiter.client).wake_all()
+  wakeup_for(waiter.client).wake_all()
 }
 
 // Calls a few lines, and lets every other task run before the next few, until the server stops.

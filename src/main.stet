@@ -3,6 +3,7 @@ import cli
 import net
 import tasks
 import server/listener
+import ./clocks
 import ./state { Shared }
 import ./talk
 import ./usher { Usher }
@@ -25,7 +26,7 @@ fn main() {
       port => Console.line("listening on {address.line_with_port(port)}"),
       connection => talk.handle_connection(edit connection),
       talk.send_goodbye,
-      background: () => { _ = tasks.all(state.keep_time, usher.keep_calling) },
+      background: () => { _ = tasks.all(clocks.keep_time, usher.keep_calling) },
     )
     if not has_listened { tasks.quit(1) }
   }

@@ -2,10 +2,9 @@
 // change runs on a draft, so if it fails or panics, the state stays as it was.
 import runtime
 import shared_state { SharedState, Table, Tx, Visitor }
-import tasks
 import ./outbox { Outbox }
 import ./refusal { Refusal }
-import ./town { Action, ClientId, NoSuchSeat, Town, max_players }
+import ./town { Action, ClientId, NoSuchSeat, Town }
 import ./wakeup { wakeup_for }
 
 const most_towns = 10_000
@@ -13,9 +12,6 @@ const most_towns = 10_000
 // The largest town takes 27 KB, so this is just over a quarter of the memory. The listener gives
 // half of it to connections, and the runtime starts to stop tasks at three quarters or so.
 const towns_per_megabyte = 10
-
-const tick_time = 1s
-const max_ticks_at_once = 32  // Lines and other clocks wait while these run.
 
 pub shared port Shared = SharedState<State>
 
@@ -35,7 +31,7 @@ pub type State {
 
 pub fn State.new(turn_time: Duration, max_towns: Int) -> State { State { turn_time, max_towns } }
 
-fn State.visit_tables(edit self, edit visitor: Visitor) {
+pub fn State.visit_tables(edit self, edit visitor: Visitor) {
   @towns.visit(edit visitor)
   @vacant_towns.visit(edit visitor)
   @clients.visit(edit visitor)
@@ -145,44 +141,6 @@ pub fn State.tick(edit self, edit tx: Tx, town: Str) {
   ticking.tick(Clock.monotonic())
   @deliver_mail(edit tx, town)
   @take_census(town)
-}
-
-// A tick takes far longer for each hard player that it sets thinking, and a visitor can have
-// thousands of such games run out of time together. So there's a clock for each number of hard
-// players, and a last one for towns with nobody connected. None waits for the others' ticks.
-fn clock_of(town: Town) -> Int {
-  if town.has_anyone_here() { town.hard_players() } else { max_players }
-}
-
-// Ends overdue turns and closes deserted towns, until the server stops.
-pub fn keep_time() { tasks.each_index(max_players + 1, clock => run_clock(clock)) }
-
-fn run_clock(clock: Int) {
-  var rest = tick_time
-  while tasks.sleep(rest) is :woke {
-    now = Clock.monotonic()
-    due = shared_state.read(Shared, state => state.due_towns(clock, now))
-
-    // An isolated call waits for a round of the other tasks, so several are made at once.
-    tasks.each_index(due.size, max_tasks: max_ticks_at_once, index => tick_town(due[index]))
-    rest = max(now + tick_time - Clock.monotonic(), 0s)
-  }
-}
-
-// The most overdue come first.
-fn State.due_towns(self, clock: Int, now: MonotonicTime) -> List<Text> {
-  @towns
-    .keys_where((_, town) => town.needs_tick(now) and clock_of(town) == clock)
-    .sorted_by(name => @towns.at(name).deadline)
-}
-
-// A panic here holds up no other town.
-fn tick_town(town: Str) {
-  tasks.isolated(
-    () => shared_state.change(Shared, (state, tx) => state.tick(edit tx, town))
-  ) catch why {
-    Log.line("a town's turn couldn't be ended: {why}")
-  }
 }
 
 pub fn State.has_output(self, client: ClientId) -> Bool { @clients.at(client).outbox.text != "" }

@@ -1,17 +1,11 @@
 // The state that all connections share: the towns, and what each client has yet to be sent. A
 // change runs on a draft, so if it fails or panics, the state stays as it was.
-import runtime
 import shared_state { SharedState, Table, Tx, Visitor }
+import ./budget
 import ./outbox { Outbox }
 import ./refusal { Refusal }
 import ./town { Action, ClientId, NoSuchSeat, Town }
 import ./wakeup { wakeup_for }
-
-const most_towns = 10_000
-
-// The largest town takes 27 KB, so this is just over a quarter of the memory. The listener gives
-// half of it to connections, and the runtime starts to stop tasks at three quarters or so.
-const towns_per_megabyte = 10
 
 pub shared port Shared = SharedState<State>
 
@@ -38,15 +32,7 @@ pub fn State.visit_tables(edit self, edit visitor: Visitor) {
 }
 
 pub fn new(turn_time: Duration) -> SharedState<State> {
-  max_towns = towns_that_fit(runtime.read(:memory_limit))
-  shared_state.new(State(turn_time, max_towns), State.visit_tables)
-}
-
-// Each town has room to grow to its largest. Going by the memory in use as it's founded would leave
-// none for the games that are started later.
-fn towns_that_fit(memory_limit: Int?) -> Int {
-  bytes = memory_limit else return most_towns
-  min((bytes >> 20) * towns_per_megabyte, most_towns)
+  shared_state.new(State(turn_time, budget.max_towns()), State.visit_tables)
 }
 
 pub fn State.connect(edit self) -> ClientId {

@@ -54,12 +54,6 @@ test "a game outlasts a visitor who founds and leaves more than the server holds
   expect server.say(server.connect(), rejoins[1]).starts_with("bob is back.")
 }
 
-test "the server holds ten towns for each MB of its memory, up to 10,000" {
-  expect [16, 256, 999, 1000, 1 << 20].map(megabytes => towns_that_fit(megabytes << 20))
-    == [160, 2560, 9990, 10_000, 10_000]
-  expect towns_that_fit(none) == 10_000
-}
-
 test "a player who stops reading is cut off, and the others aren't" {
   var server = TestServer(5m)
   ann = server.seat("ann", "bath")

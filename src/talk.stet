@@ -3,6 +3,7 @@ import net
 import shared_state
 import tasks
 import server/listener
+import ./budget
 import ./command
 import ./help
 import ./refusal { Refusal }
@@ -23,7 +24,7 @@ pub const options: listener.Options = listener.Options {
   read_timeout: 10m,
   shutdown_timeout: 4s,
   queues_new_callers: false,  // Or visitors who keep the server busy would shut everyone else out.
-  memory_per_connection: 128 << 10,
+  memory_per_connection: budget.memory_per_connection,
   limits: tasks.Limits { cpu: :per_slice(10s), memory: 8 << 20 },
 }
 

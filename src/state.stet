@@ -47,7 +47,7 @@ pub fn State.disconnect(edit self, edit tx: Tx, client: ClientId) {
   if town is some(name) {
     @towns.at_to_edit(name).leave(client)
     @deliver_mail(edit tx, name)
-    @take_census(name)
+    @close_or_list_if_vacant(name)
   }
 
   @clients.remove(client)
@@ -74,25 +74,30 @@ fn State.close_town(edit self, name: Str) {
   @towns.remove(name)
 }
 
-// Follows anything that may have changed who is in a town.
-fn State.take_census(edit self, name: Str) {
+// Follows anything that may have left a town with nobody connected. It's closed, unless it has a
+// seat or a result that someone could come back for.
+fn State.close_or_list_if_vacant(edit self, name: Str) {
   town = @towns.at(name)
-  if town.has_anyone_here() {
-    @vacant_towns.remove(town.number)
-  } else if town.can_close(Clock.monotonic()) {
+  if town.has_anyone_here() { return }
+  if town.can_close(Clock.monotonic()) {
     @close_town(name)
   } else {
     @vacant_towns.put(town.number, name)
   }
 }
 
+// Records that a town has just given this client a seat, and so isn't vacant, and sends the news.
+fn State.move_in(edit self, edit tx: Tx, client: ClientId, town: Str) {
+  @clients.at_to_edit(client).town = town
+  @vacant_towns.remove(@towns.at(town).number)
+  @deliver_mail(edit tx, town)
+}
+
 pub fn State.join(edit self, edit tx: Tx, client: ClientId, name: Str, town: Str) fails Refusal {
   @check_is_stranger(client)
   if not @towns.has(town) { @found_town(town) }
   @towns.at_to_edit(town).join(client, name)
-  @clients.at_to_edit(client).town = town
-  @deliver_mail(edit tx, town)
-  @take_census(town)
+  @move_in(edit tx, client, town)
 }
 
 // Returns whether the client now has a seat. A player who has lost theirs is just sent the result.
@@ -110,9 +115,7 @@ pub fn State.rejoin(edit self, edit tx: Tx, client: ClientId, town: Str, key: St
     @send(edit tx, displaced, "You've rejoined from somewhere else. Goodbye.", is_last: true)
   }
 
-  @clients.at_to_edit(client).town = town
-  @deliver_mail(edit tx, town)
-  @take_census(town)
+  @move_in(edit tx, client, town)
   true
 }
 
@@ -122,11 +125,12 @@ pub fn State.act(edit self, edit tx: Tx, client: ClientId, action: Action) fails
   @deliver_mail(edit tx, town)
 }
 
+// Does whatever has fallen due in a town, which may be to close it.
 pub fn State.tick(edit self, edit tx: Tx, town: Str) {
   edit ticking = @towns.get_to_edit(town) else return  // Its last player may have just left.
   ticking.tick(Clock.monotonic())
   @deliver_mail(edit tx, town)
-  @take_census(town)
+  @close_or_list_if_vacant(town)
 }
 
 pub fn State.has_output(self, client: ClientId) -> Bool { @clients.at(client).outbox.text != "" }

@@ -8,16 +8,22 @@ import ./command
 import ./help
 import ./refusal { Refusal }
 import ./state { Shared }
+import ./streak { Streak }
 import ./town { ClientId, NoSuchSeat }
-import ./usher { Streak, Usher }
+import ./usher { Usher }
 import ./wakeup { wakeup_for }
 
 const max_line_size = 256
 
-// Replies are held back while more lines have arrived, so a player who sends a year's moves and
-// hangs up has them all run before a write fails. Holding more would exceed
-// `memory_per_connection`.
+// Replies are held back while more lines have arrived, so that a player who sends a year's moves
+// and hangs up has them all run before a write fails. Holding more would exceed
+// `budget.memory_per_connection`.
+//
+// That makes ten lines in all. The first eight have their replies held. The ninth's causes a write,
+// which succeeds, since the server only learns of the hang-up from the reset that comes back. So
+// the tenth is run too, and it's the write of its reply that fails.
 const max_held_replies = 8
+const pause_before_holding_again = 1s
 
 pub const options: listener.Options = listener.Options {
   idle_timeout: 10m,
@@ -38,9 +44,9 @@ fn disconnect(client: ClientId) {
 pub fn handle_connection(edit connection: listener.Connection) {
   session = Session { client: shared_state.change(Shared, (server, _) => server.connect()) }
   connection.send(help.greeting)
-  var streak = Streak()
+  var queue_streak = usher.new_streak(), reply_streak = Streak(pause_before_holding_again)
   while send_outbox(edit connection, session.client) {
-    if streak.length(Clock.monotonic()) > max_held_replies { connection.flush() }
+    if reply_streak.length(Clock.monotonic()) > max_held_replies { connection.flush() }
     connection.mark_idle()
     line = connection.read_line_or(
       max_line_size,
@@ -49,8 +55,10 @@ pub fn handle_connection(edit connection: listener.Connection) {
     ) else continue
 
     arrived = Clock.monotonic()
-    if not wait_for_turn(edit connection, session.client, streak.length(arrived)) { return }
-    streak.add(arrived, Clock.monotonic())
+    if not wait_for_turn(edit connection, session.client, queue_streak.length(arrived)) { return }
+    called = Clock.monotonic()
+    queue_streak.add(arrived, called)
+    reply_streak.add(arrived, called)
 
     goes_on = run_line(edit connection, session.client, line) catch Refusal(refusal) {
       connection.send("{refusal.line()}\n")

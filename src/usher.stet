@@ -2,26 +2,16 @@
 // because the clocks and the listener have to take turns with every task that's ready to run.
 import sorted { SortedMap }
 import tasks
+import ./streak { Streak }
 import ./town { ClientId }
 import ./wakeup { wakeup_for }
 
-const pause = 1s
 const pairs_called_at_once = 32
 const line_queued = tasks.Notify.new()
 
-// How many lines a connection has had run since it last paused for a second.
-pub type Streak { lines: Int = 0, last_run: MonotonicTime? = none }
-
-pub fn Streak.new() -> Streak { Streak {} }
-
-pub fn Streak.length(self, now: MonotonicTime) -> Int {
-  if @last_run is some(last) and now - last < pause { @lines } else { 0 }
-}
-
-// A pause counts from when a line is run, so that its time in the queue doesn't pass for one.
-pub fn Streak.add(edit self, arrived: MonotonicTime, run: MonotonicTime) {
-  self = Streak { lines: @length(arrived) + 1, last_run: run }
-}
+// A line's place in the queue goes by the length of its connection's streak, which a second's pause
+// ends.
+pub fn new_streak() -> Streak { Streak(pause: 1s) }
 
 // A line's number, in the order of arrival.
 pub type Ticket = Int

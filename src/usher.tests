@@ -1,5 +1,5 @@
 test "a streak ends with a second's pause, and not with a wait in the queue" {
-  var now = Clock.monotonic(), streak = Streak()
+  var now = Clock.monotonic(), streak = new_streak()
   for (gap, length) in [(0s, 0), (0s, 1), (999ms, 2), (1s, 0), (0s, 1), (1m, 0)] {
     now += gap
     expect streak.length(now) == length

@@ -1,18 +1,210 @@
 # The Window Tax
 
-A game for two to six players, over plain TCP. You take turns writing the tax on windows, and then
-everyone secretly remodels to keep the most daylight for the least money. Computer players can fill
-the other seats, so one person is enough.
+The Window Tax is a game for two to six players, who try to keep the most daylight in their houses
+for the least money. Each year one of you is the assessor, and writes the tax on windows from a hand
+of cards. Then everyone secretly bricks up, merges or opens windows, and gets a bill. The assessor is
+paid a share of the tax, but that share shrinks if the tax drives the town into darkness.
+
+This program is the game's server. You play by typing lines in any plain TCP client, such as `nc`.
+Computer players can fill the other seats, so one person is enough.
+
+## A first game
+
+Build the server and start it:
 
     stet build
     tmp/main --listen 127.0.0.1:1696
 
-Each player connects with any line-by-line client, such as `nc 127.0.0.1 1696`. A turn lasts up to
-five minutes, which `--turn-seconds N` changes. Games and results are kept only in memory, and end
-with the server.
+Then connect from another terminal:
 
-Anyone who knows a town's name can join it, and start its game. There's no host or password, so to
-play among friends, choose a name that's hard to guess.
+    nc 127.0.0.1 1696
+
+Below, `>` marks what you type, without the `>`, and `[…]` marks lines that are left out. These
+commands work in every game. But each game is dealt at random, so your key, the houses and the cards
+will differ, and with them the tax, the computer player's jobs and the figures in the bills. Every
+house starts with 60 daylight, and cards 1, 3 and 7 always make a legal tax.
+
+Join a town, and invite a computer player:
+
+    THE WINDOW TAX
+    Keep the most daylight for the least money. `rules` and `help` say how.
+    Type `join NAME`, or `join NAME TOWN` to meet your friends.
+    > join ann
+    If you're cut off during a game, come back with: rejoin london 6a2a16ab7873d3e8d4d616c20464ab11
+    ann moves to london. In town: ann. Waiting for company.
+    Or say `invite easy` or `invite hard` to add a computer player.
+    > invite
+    wren (easy) moves to london. In town: ann, wren (easy). Say `start` to play.
+
+Start the game. You're shown your house from above, with six bays in each outer wall. You arrived
+first, so you're the first assessor, and you're shown your cards too.
+
+    > start
+    Your house, with 60 daylight:
+            n1     n2       n3     n4       n5     n6
+       ###########oooo############################oooo####
+    w1 oo. . . . . . . .|...............|...............## e1
+       ##.  parlor 5 . . .. library 3 .. . workshop 3 ..##
+    w2 ##. . . . . . . .|...............|...............## e2
+       ##---------------+------xxx------+---------------##
+    w3 oo               |:::::::::::::::|               oo e3
+       ##   pantry 10   |::: hall 0 ::::x    dairy 9    ##
+    w4 oo               |:::::::::::::::|               ## e4
+       ##------   ------+---------------+------   ------##
+    w5 ##               |               |               oo e5
+       ##  bedroom 10      nursery 10      kitchen 10   ##
+    w6 oo               |               |               oo e6
+       ####oooo############oooo############oooo###########
+            s1     s2       s3     s4       s5     s6
+    # brick   o window   x shut door   gap: open door   number: daylight
+
+    == 1696, year 1 of 6: you are the assessor ==
+      1  counting   Merged openings are one window, but count again in each room.
+      2  counting   Openings side by side are one window, merged or not.
+      3  bracket    A house with 1 or more taxed windows pays 4 on each.
+      4  bracket    A house with 6 or more taxed windows pays 4 on each.
+      5  bracket    A house with 6 or more taxed windows pays 7 on each.
+      6  bracket    A house with 8 or more taxed windows pays 5 on each.
+      7  exemption  Windows of three or more openings are exempt.
+      8  exemption  Windows wholly in the east wall are exempt.
+      9  exemption  Windows wholly in the dairy are exempt.
+    Play one counting card, one or more brackets and one or more exemptions.
+    `try 1 3 7` shows what those cards would raise, and `levy 1 3 7` makes them law.
+    This turn ends in 5:00.
+
+See what three of the cards would raise, and then make them law:
+
+    > try 1 3 7
+      counting   Merged openings are one window, but count again in each room.
+      bracket    A house with 1 or more taxed windows pays 4 on each.
+      exemption  Windows of three or more openings are exempt.
+    If nobody remodeled, that would raise:
+      ann: 12 taxed windows at 4                                 48
+      wren: 12 taxed windows at 4                                48
+    The town would pay 96 in tax, and its houses average 60 daylight.
+    As assessor, ann would get 50%: 48.
+    > levy 1 3 7
+
+    == 1696, year 1 of 6: ann's tax ==
+    […]
+    Ordered: no work (0 of 5 jobs).
+    Daylight 60 - tax 48 (12 taxed windows at 4) - builder 0 = 12.
+    Remodel with `brick n1`, `open n1`, `merge n1 n2` and `undo`. Then say `done`.
+    This turn ends in 5:00.
+    wren is done. Waiting for ann.
+
+Now you can remodel. Which jobs are possible depends on your house. In this one, `merge e5 e6` would
+cost 2 and save 4 in tax. Ann leaves her house as it is, and since wren has finished, her `done` ends
+the year:
+
+    > done
+
+    == The bills for 1696 ==
+        n2                 parlor                                 4
+        n6                 workshop                               4
+        e3                 dairy                                  4
+        e5                 kitchen                                4
+        e6                 kitchen                                4
+        s1                 bedroom                                4
+        s3                 nursery                                4
+        s5                 kitchen                                4
+        w1                 parlor                                 4
+        w3                 pantry                                 4
+        w4                 pantry                                 4
+        w6                 bedroom                                4
+      Tax: 12 taxed windows at 4                                 48
+      Builder: 0 jobs                                             0
+      Daylight                                                   60
+      Daylight less spending                                     12
+
+    ann: no work.
+      Daylight 60 - tax 48 (12 taxed windows at 4) - builder 0 = 12.
+    wren: merge n5+n6, merge s3+s4, merge w5+w6.
+      Daylight 60 - tax 36 (9 taxed windows at 4) - builder 6 = 18.
+    The town paid 84 in tax, and its houses average 60 daylight.
+    As assessor, ann gets 50%: 42.
+
+                    daylight   spent  earned   score
+      ann                 60      48      42      54
+      wren                60      42       0      18
+
+    == 1697, year 2 of 6: wren is writing the tax ==
+    […]
+
+Wren levies the next tax at once, and the game goes on for five more years.
+
+## Commands
+
+| Type | To |
+|-|-|
+| `join ann`, `join ann bath` | Move to london, or to a town that you name. Each town has its own game |
+| `invite`, `invite hard`, `dismiss wren` | Between games, add an easy or a hard computer player, or remove one |
+| `start` | Start a game with everyone in town |
+| `try 1 3 7`, `levy 1 3 7` | As assessor, see what those cards would raise and pay you, or make them law |
+| `brick n1`, `open n1`, `merge n1 n2` | Remodel. Each takes several bays, and shows your new daylight and tax |
+| `undo`, `done` | Take back a job, or finish for the year |
+| `look`, `house`, `bill`, `scores` | See where things stand. `house bob` and `bill bob` show a neighbor's |
+| `pay` | Once the tax is levied, see what the assessor stands to be paid |
+| `rejoin TOWN KEY` | Take your seat back, with the key that `join` gave you |
+| `rules`, `help`, `quit` | Read the rules or the commands, or leave |
+
+Anyone who knows a town's name can join it between games, and start its game. There's no host or
+password, so to play among friends, choose a name that's hard to guess.
+
+## The rules
+
+- **Years.** Players are the assessor in the order that they arrived. A game lasts five to eight
+  years, so that everyone is the assessor equally often.
+- **Daylight.** An opening lets in 4 in the south wall, 3 in the east or west, and 2 in the north.
+  A room gets the light of its own openings, and that of each other room's, halved and rounded down
+  at each open door on the way, up to 10 in all.
+- **The tax.** The assessor plays one counting card, which says which openings are one window, and
+  one or more each of brackets and exemptions. A window is exempt if one card covers all of it. The
+  rest are taxed, each at the highest rate of the brackets that their number reaches.
+- **Remodeling.** You get five jobs a year. Bricking up costs 1 shilling, merging two openings 2,
+  and opening a bay 3. Merging changes the count, and not the light.
+- **The assessor's pay** is 50% of the town's tax, less 2 points for each point that the houses'
+  average daylight is below 60. From the levy until the year ends, `pay` shows any player the town's
+  tax, its average daylight and that pay. It counts your own jobs so far. Your neighbors' are secret,
+  so it takes their houses as they were when the year began, and the year's accounts can differ.
+  Its last line warns you of that. `try` ends with the same figures for the cards tried, if nobody
+  remodeled.
+- **Your score** is each year's daylight, less the shillings that you spend, plus your pay. The
+  highest score wins.
+- **Time.** A year has two turns, one to levy the tax and one to remodel, and each normally lasts up
+  to five minutes. An assessor whose time runs out levies cards 1, 3 and 7. If yours runs out while
+  you're remodeling, your jobs so far are built. Your first `done` in the next ten seconds is then
+  refused, so that it doesn't give up the next year.
+- **If you leave or are cut off,** you keep your seat until the game ends, and go on paying tax. The
+  `rejoin` line that you were given takes it back. After two minutes the game stops waiting for you,
+  and a game that every person has left for that long ends.
+- **After a game,** its players can still use `scores`, `bill` and `house` until the next `start`.
+  If you've lost your seat, `rejoin` gives you the final scores and the winner for ten minutes.
+  A later game in the same town replaces that result when it finishes, even within the ten minutes.
+  If you played in a later one that was abandoned, a line before the scores says so.
+
+## Computer players
+
+Between games, anyone in town can say `invite easy` or `invite hard`, and `invite` alone means easy.
+`dismiss NAME` sends one away. They count toward the two to six, and are dealt, taxed, paid and
+scored as people are. A person who joins a town of six takes the place of the one invited last.
+
+| Level | As assessor | When remodeling |
+|-|-|-|
+| easy | Levies cards 1, 3 and 7 | Orders the one job that raises its net most, until none does or it has five |
+| hard | Levies the cards that would be worth most if nobody remodeled: its pay, less its own tax, plus the average of the others' tax | Orders the best three jobs or fewer, and then goes on as an easy player would |
+
+Net is the year's daylight, less what's paid in tax and to the builder. Computer players move at once,
+and never stand in for a person. They stay for the next game, and leave when there's no game and no
+person in town.
+
+## Running a server
+
+`--listen` gives the address that players connect to, and `--turn-seconds N` changes the length of a
+turn, which can be 1 to 86,400 seconds. Games and results are kept only in memory, and end with the
+server.
+
+### A full server
 
 The server holds 10,000 towns. When it's full, a new town displaces the newest one that has nobody
 connected, or is refused if there's none. So a visitor who keeps starting and leaving games
@@ -32,75 +224,7 @@ Its memory is the container's or the machine's, unless you set it, as in `STET_M
 | 1,000 MB | 10,000 | 4,000 |
 | 2,500 MB | 10,000 | 10,000 |
 
-## Playing
-
-| Type | To |
-|-|-|
-| `join ann`, `join ann bath` | Move to london, or to a town that you name. Each town has its own game |
-| `invite`, `invite hard`, `dismiss wren` | Between games, add an easy or a hard computer player, or remove one |
-| `start` | Start a game with everyone in town |
-| `try 1 3 7`, `levy 1 3 7` | As assessor, see what those cards would raise and pay you, or make them law |
-| `brick n1`, `open n1`, `merge n1 n2` | Remodel. Each takes several bays, and shows your new daylight and tax |
-| `undo`, `done` | Take back a job, or finish for the year |
-| `look`, `house`, `bill`, `scores` | See where things stand. `house bob` and `bill bob` show a neighbor's |
-| `pay` | Once the tax is levied, see what the assessor stands to be paid |
-| `rejoin TOWN KEY` | Take your seat back, with the key that `join` gave you |
-| `rules`, `help`, `quit` | Read the rules or the commands, or leave |
-
-            n1     n2       n3     n4       n5     n6
-       ####oooo############oooo###oooo####################
-    w1 oo               |. . . . . . . .|. . . . . . . .oo e1
-       ##   pantry 9     .  nursery 6  .|. workshop 6  .##
-    w2 ##               |. . . . . . . .|. . . . . . . .oo e2
-       ##------   ------+---------------+------   ------##
-    w3 ##               |...............|...............## e3
-       ##   library 8    ... hall 3 ....x.. parlor 3 ...##
-    w4 oo               |...............|...............## e4
-       ##------   ------+------xxx------+---------------##
-    w5 ##. . . . . . . .|               |               oo e5
-       ##. . dairy 6 . .|   kitchen 9      bedroom 10   ##
-    w6 ##. . . . . . . .|               |               oo e6
-       ####oooo############oooo###################oooo####
-            s1     s2       s3     s4       s5     s6
-    # brick   o window   x shut door   gap: open door   number: daylight
-
-- **Daylight.** An opening lets in 4 in the south wall, 3 in the east or west, and 2 in the north.
-  A room gets the light of its own openings, and that of each other room's, halved and rounded down
-  at each open door on the way, up to 10 in all. Houses differ, but each starts with 60.
-- **The tax.** The assessor plays one counting card, which says which openings are one window, and
-  one or more each of brackets and exemptions. A window is exempt if one card covers all of it. The
-  rest are taxed, each at the highest rate of the brackets that their number reaches.
-- **Remodeling.** You get five jobs a year. Bricking up costs 1 shilling, merging two openings 2,
-  and opening a bay 3. Merging changes the count, and not the light. If your time runs out, your
-  first `done` in the next ten seconds is refused, so that it doesn't give up the next year.
-- **The assessor's pay** is 50% of the town's tax, less 2 points for each point that the houses'
-  average daylight is below 60. From the levy until the year ends, `pay` shows anyone the town's
-  tax, its average daylight and that pay. It counts your own jobs so far. Your neighbors' are secret,
-  so it takes their houses as they were when the year began, and the year's accounts can differ.
-  Its last line warns you of that. `try` ends with the same figures for the cards tried, if nobody
-  remodeled.
-- **Your score** is each year's daylight, less what you spend, plus your pay. A game lasts five to
-  eight years, so that everyone is the assessor equally often.
-- **After a game,** its players can still use `scores`, `bill` and `house` until the next `start`.
-  If you've lost your seat, `rejoin` gives you the final scores and the winner for ten minutes.
-  A later game in the same town replaces that result when it finishes, even within the ten minutes.
-  If you played in a later one that was abandoned, a line before the scores says so.
-
-## Computer players
-
-Between games, anyone in town can say `invite easy` or `invite hard`, and `invite` alone means easy.
-`dismiss NAME` sends one away. They count toward the two to six, and are dealt, taxed, paid and
-scored as people are. A person who joins a town of six takes the place of the one invited last.
-
-| Level | As assessor | When remodeling |
-|-|-|-|
-| easy | Levies cards 1, 3 and 7 | Orders the one job that raises its net most, until none does or it has five |
-| hard | Levies the cards that would be worth most if nobody remodeled: its pay, less its own tax, plus the average of the others' tax | Orders the best three jobs or fewer, and then goes on as an easy player would |
-
-Net is the year's daylight, less tax and builder. Computer players move at once, stay for the next
-game, and leave with the last person. A game that every person has left ends after two minutes.
-
-## A busy server
+### A busy server
 
 There's no limit on how fast anyone may type, or for each address. But when lines have to wait, the
 server takes them by turns: one from the connection that has sent fewest since it last paused for a

@@ -252,25 +252,86 @@ The proofs are about one town and its game. These gaps apply to all of them:
 - **A command or a tick could crash, or never finish.** Only working out a year's accounts is proved
   to do neither. A crash drops that call's changes, so a tick that kept crashing would stall its town.
 
-| Proved | Only tested |
-|-|-|
-| A tax is levied only from the assessor's seat, and has just the cards that were chosen from their hand | That an assessor whose time runs out is taken to choose 1, 3 and 7 |
-| A bill lists each opening exactly once. Its windows, exemptions, rate and total follow the cards | Which room and wall a bay is in |
-| When a year ends, you pay for your jobs, pay the levied tax on your remodeled house, and gain its daylight. The same goes for the assessor, who also gets the pay. Nothing else changes a house, a total or the levied tax | What your jobs cost, whose turn it is to assess, and adding the totals into a score |
-| Your remodeled house is your own house with your jobs carried out. Each job was possible, and bricking up splits no other window | |
-| A room with no open path to a window gets no daylight, and bricking up an opening never brightens any room | How much light a room does get, and adding up a house's rooms |
-| The assessor gets the share that's given above. It's at most half of the tax, and a darker town never pays a larger share | |
-| `pay` adds up the tax and daylight of your house and of the others as the year began. In `pay` and `try`, the assessor's pay follows from those figures by the same rule as at the year's end | That `pay` takes your house with your latest jobs, which houses and cards `try` adds up, and the refusals |
-| Until the year ends, your jobs make no difference to the answer to another player's question. Your questions, orders and undos are answered to you alone, and change nothing that others can see. A question changes nothing in the game at all | That announcements to the whole town give nothing away |
-| While you're remodeling, nobody else's move changes your jobs or ends your turn | |
-| Leaving or rejoining doesn't itself change the game, and `rejoin` takes only the seat whose key was given | That a key is random and told only to its owner |
-| Each turn starts with its full time, and nothing that a player does puts off its deadline. If you're connected, no tick ends your turn before the deadline, and the first one after it does. No turn is played twice, and a year has just two | The reminder, and how long the game waits for one absent player |
-| If a tick ends your remodeling and the game goes on, the time is noted. Your first `done` within ten seconds of that is refused, and changes nothing in the game. Any other `done` finishes your remodeling | That the note is kept for those ten seconds, and that nobody else gets one |
-| A town's result changes only when a game ends. If anyone is connected then, the town is left with a finished game's result, under those players' names and keys | That it's the game just played, and not an earlier one between the same players, and that its figures are the ones that they were told |
-| A key without a seat gets the result's scores just when it's one of that result's keys, and comes within ten minutes. If a tick abandons a later game that the key was in, a line says so first, until the next result. No other key gets that line. Between games, `scores`, `bill` and `house` answer only the result's own players, each as themselves | That those players do get an answer to the three commands |
-| A computer player chooses the same moves whatever anyone else has ordered or undone that year. The rules above about levying, jobs and bills hold for it too | That the town plays just the moves that it chose, and that they're as good as its level says |
-| After any command or tick, the game isn't waiting for a computer player. Its moves never use up a person's turn, or change that person's cards or jobs | How long its thinking takes |
-| Once every person has been away for two minutes, the next tick ends the game. Between games, computer players leave with the last person. A computer player has no key, and neither `join` nor `dismiss` removes a person | Which computer player arrives or leaves |
+Within those limits, here is what's proved of each rule, and what about it is only tested.
+
+### The tax and the accounts
+
+- **Levying.** A tax is levied only from the assessor's seat, and has just the cards that were chosen
+  from their hand.
+  - Only tested: an assessor whose time runs out is taken to choose cards 1, 3 and 7.
+- **Bills.** A bill lists each opening exactly once. Its windows, exemptions, rate and total follow
+  the cards.
+  - Only tested: each bay is taken to be in the right room and the right wall.
+- **Jobs.** Your remodeled house is your own house with your jobs carried out. Each job was possible,
+  and bricking up an opening splits no window but its own.
+- **Daylight.** A room with no open path to a window gets no daylight, and bricking up an opening
+  never brightens any room.
+  - Only tested: a room gets the right amount of light, and a house's rooms are added up correctly.
+- **The end of a year.** You pay for your jobs, pay the levied tax on your remodeled house, and gain
+  its daylight. The same goes for the assessor, who also gets the pay. Nothing else changes a house,
+  a player's totals or the levied tax.
+  - Only tested: jobs cost the right amount, the right player is the assessor, and the totals are
+    added into a score correctly.
+- **The assessor's pay.** The assessor gets 50% of the tax, less 2 points for each point of average
+  daylight below 60. That's at most half of the tax, and a darker town never pays a larger share.
+- **Asking about the pay.** `pay` adds up the tax and the daylight of your house, and of the other
+  houses as the year began. In `pay` and `try`, the assessor's pay follows from the tax and the
+  daylight by the same rule as at the year's end.
+  - Only tested: `pay` takes your house with your latest jobs, `try` adds up the right houses and
+    cards, and each is refused when it should be.
+
+### Secrets and seats
+
+- **Your jobs are secret.** Until the year ends, your jobs make no difference to the answer to another
+  player's question. Your questions, orders and undos are answered to you alone, and change nothing
+  that others can see. A question changes nothing in the game at all.
+  - Only tested: announcements to the whole town give nothing away.
+- **Your jobs are yours.** While you're remodeling, nobody else's move changes your jobs or ends your
+  turn.
+- **Keys.** Leaving or rejoining doesn't itself change the game, and `rejoin` takes only the seat
+  whose key was given.
+  - Only tested: a key is random, and is told only to its owner.
+
+### Time
+
+- **Deadlines.** Each turn starts with its full time, and nothing that a player does puts off its
+  deadline. If you're connected, no tick ends your turn before the deadline, and the first tick after
+  the deadline does end it. No turn is played twice, and a year has just two turns.
+  - Only tested: the reminder comes when it should, and the game waits two minutes for one absent
+    player.
+- **A late `done`.** If a tick ends your remodeling and the game goes on, the town notes the time.
+  Your first `done` within ten seconds of the noted time is refused, and changes nothing in the game.
+  Any other `done` that you send while remodeling finishes your remodeling.
+  - Only tested: the town keeps that note for the whole ten seconds, and makes one for nobody else.
+- **A deserted game.** Once every person has been away for two minutes, the next tick ends the game.
+
+### Results
+
+- **Keeping a result.** A town's result changes only when a game ends. If anyone is connected then,
+  the town is left with the result of a finished game, under the names and keys of those who were
+  playing.
+  - Only tested: the result is that of the game just played, and not of an earlier game between the
+    same players, and its figures are the ones that those players were told.
+- **Asking by key.** A key without a seat gets the result's scores just when it's one of that result's
+  keys, and is given within ten minutes of that game's end. If a tick abandons a later game that the
+  key was in, a line before the scores says so, until there's a new result. No other key gets that
+  line.
+- **Asking in town.** Between games, `scores`, `bill` and `house` answer only the result's own
+  players, and answer each as the player that they were in that game.
+  - Only tested: those players do get an answer to the three commands.
+
+### Computer players
+
+- **They don't cheat.** A computer player chooses the same moves whatever anyone else has ordered or
+  undone that year. What's proved about levying, jobs and bills holds for it too.
+  - Only tested: the town plays just the moves that a computer player chose, and those moves are as
+    good as its level says.
+- **They keep nobody waiting.** After any command or tick, the game isn't waiting for a computer
+  player. Its moves never use up a person's turn, or change that person's cards or jobs.
+  - Only tested: its thinking is quick enough.
+- **They don't displace people.** A computer player has no key, and neither `join` nor `dismiss`
+  removes a person. Between games, computer players leave with the last person.
+  - Only tested: the right computer player arrives or leaves.
 
 ## How the rest is tested
 
@@ -288,12 +349,15 @@ The proofs are about one town and its game. These gaps apply to all of them:
   proved.
 - **Computer players.** Their moves are compared with trying every single job, every three jobs and
   every choice of cards, by the real accounts. They search with a quick estimate of daylight and tax,
-  which is compared with those too. Invitations, arrivals and departures come in generated orders,
-  beside a plain list of who should be in town.
-- Dealing, turn order, joining and rejoining, including players who act at once.
-- **The built server.** Fifty six-player games are played at once. Turns end on time in forty towns,
-  on a server that's full of abandoned games, while 400 connections never stop asking and fifty
-  visitors keep founding towns. A game that's cut off outlasts 10,500 that are started and left.
+  which is compared with those too. The moves of two hard players are checked in whole games as well.
+  Invitations, arrivals and departures come in generated orders, beside a plain list of who should be
+  in town.
+- **Everyday play.** Tests cover dealing, turn order, joining and rejoining, including players who act
+  at once. Others cover the longest line, the limits on a turn's length, and a port that's in use.
+- **The built server.** Fifty six-player games are played at once. A player who hangs up without
+  reading has ten lines run. Turns end on time in forty towns, on a server that's full of
+  abandoned games, while 400 connections never stop asking and fifty visitors keep founding towns.
+  A game that's cut off outlasts 10,500 that are started and left.
   People can join, and their turns end within two seconds of the deadline, while 200 visitors play
   flat out against five hard players each, and while up to 10,000 such games are started and left.
 - **A busy server.** People join within ten seconds, and their turns end within three of the deadline,
@@ -303,14 +367,28 @@ The proofs are about one town and its game. These gaps apply to all of them:
 - **Memory.** With 256 MB, players are answered, and can join and rejoin, while a visitor holds 950
   connections and abandons 12,000 towns. So they can with 32 MB, when it's full of the largest towns,
   and of connections that play flat out or in bursts, ask flat out, stop reading or fall behind.
+  With 64 MB, the server takes 256 connections, and turns the next away until one of them leaves.
 
 ## The code
 
-In src/, the rules are `house`, `daylight`, `counting`, `tax`, `pay`, `deal`, `draft`, `year_end`
-and `game`. The words are `command`, `help`, `drawing`, `report` and `briefing`. `town` seats the
-players and times their turns, `outcome` is a finished game's result, `state` holds the towns and
-outboxes, `talk` runs a connection, and `usher` says whose line is run next. `computer` gives a
-computer player's moves, which `assessor` and `remodeler` search for with `estimate`.
+| In src/ | What it does |
+|-|-|
+| `house`, `daylight`, `counting`, `tax`, `pay`, `deal`, `draft`, `year_end`, `game` | These are the rules of a game. |
+| `command`, `refusal`, `help`, `drawing`, `report`, `briefing` | These read what players type, and write what they're sent. |
+| `computer`, `assessor`, `remodeler`, `estimate` | `computer` gives a computer player's moves, which the next two search for with `estimate`. |
+| `town`, `outcome` | A town is one group of players, and an outcome is its last finished game's result. |
+| town/`seating`, `turns`, `deadlines`, `results`, `mail` | These are the parts of `town`, one for each of its jobs. |
+| town/`terms`, `proofs` | These never run. They have the terms of the town's claims, and the lemmas that prove them. |
+| `state`, `outbox`, `budget`, `clocks` | `state` holds the towns and each client's outbox. `budget` says how many fit in memory, and `clocks` ticks the towns. |
+| `main`, `talk`, `usher`, `streak`, `wakeup` | `main` listens, `talk` runs a connection, and `usher` says whose line is run next. `streak` counts a connection's lines, and `wakeup` wakes it. |
 
-Each module's tests are beside it. `audit.tests` and `by_hand.tests` check what's printed, and
-`samples.tests` and `wire.tests` are helpers. The scripts in test/ run the built server.
+`stet prove` proves the claims, and `stet test --thorough --scripts` runs all of the tests.
+
+| Tests | What they do |
+|-|-|
+| src/NAME.tests, src/town/NAME.tests | A module's own tests are beside it. `town.tests` has the model of a late `done`. |
+| src/scenes/ | These run the whole server on a simulated network and clock, with a file for each subject. They start it with `main.tests`, and talk to it with `wire.tests`. |
+| src/models/ | These take generated steps through `test_server.tests`, and check secrecy, results, seating and displacement. The models of results and seating share `roster.tests`. |
+| `audit.tests`, `by_hand.tests` | These work out every printed figure as a player would. |
+| `samples.tests`, `replies.tests`, `rollback.tests` | These give other tests their houses, their expected replies, and a way to drop a refused change. |
+| test/ | These scripts run the built server, through `harness.stet`. Each is named for the rule that it guards. |

@@ -7,14 +7,14 @@
 3. A room with no open path to a window gets no daylight.
 4. Bricking up a window never brightens a room.
 5. The assessor never gets more than half of the tax, and a darker town never pays a larger share.
-6. Nobody sees or changes my remodeling before the year ends.
+6. Nobody sees or changes my remodeling before the year ends, and nothing that I order or undo
+   affects a computer player's moves until then.
 7. Nobody can stall a game by going silent or leaving. A visitor who fills the server, or keeps it
    busy, doesn't cut me off or hold up my turns, however little memory it has.
 8. A finished game's result never changes, and is what its players were told when it ended.
 9. A key shows only its own game's result, and never takes another player's seat. It never passes off
    an earlier game's result as that of my last game.
-10. A computer player never cheats. It makes only moves that I could make in its seat, and nothing
-    that I order or undo affects its moves before the year ends.
+10. A computer player never cheats. It makes only moves that I could make in its seat.
 11. Computer players alone never keep a game going or a town open.
 12. The share and the pay that I'm shown follow from the tax and the daylight that I'm shown, by the
     same rule as at the year's end.

@@ -94,8 +94,8 @@ See what three of the cards would raise, and then make them law:
     wren is done. Waiting for ann.
 
 Now you can remodel. Which jobs are possible depends on your house. In this one, `merge e5 e6` would
-cost 2 and save 4 in tax. Ann leaves her house as it is, and since wren has finished, her `done` ends
-the year:
+cost 2 and save 4 in tax. For now, leave the house as it is. Wren has already finished, so your `done`
+ends the year:
 
     > done
 
@@ -282,11 +282,11 @@ Within those limits, here is what's proved of each rule, and what about it is on
 
 ### Secrets and seats
 
-- **Your jobs are secret.** Until the year ends, your jobs make no difference to the answer to another
+- **Secrecy.** Until the year ends, your jobs make no difference to the answer to another
   player's question. Your questions, orders and undos are answered to you alone, and change nothing
   that others can see. A question changes nothing in the game at all.
   - Only tested: announcements to the whole town give nothing away.
-- **Your jobs are yours.** While you're remodeling, nobody else's move changes your jobs or ends your
+- **Other players' moves.** While you're remodeling, nobody else's move changes your jobs or ends your
   turn.
 - **Keys.** Leaving or rejoining doesn't itself change the game, and `rejoin` takes only the seat
   whose key was given.
@@ -322,14 +322,14 @@ Within those limits, here is what's proved of each rule, and what about it is on
 
 ### Computer players
 
-- **They don't cheat.** A computer player chooses the same moves whatever anyone else has ordered or
+- **Their choices.** A computer player chooses the same moves whatever anyone else has ordered or
   undone that year. What's proved about levying, jobs and bills holds for it too.
   - Only tested: the town plays just the moves that a computer player chose, and those moves are as
     good as its level says.
-- **They keep nobody waiting.** After any command or tick, the game isn't waiting for a computer
+- **Their turns.** After any command or tick, the game isn't waiting for a computer
   player. Its moves never use up a person's turn, or change that person's cards or jobs.
   - Only tested: its thinking is quick enough.
-- **They don't displace people.** A computer player has no key, and neither `join` nor `dismiss`
+- **Their seats.** A computer player has no key, and neither `join` nor `dismiss`
   removes a person. Between games, computer players leave with the last person.
   - Only tested: the right computer player arrives or leaves.
 
